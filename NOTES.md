@@ -1,0 +1,26 @@
+# Notes
+
+## Open questions
+The spec leaves these open. Each says what the program does for now.
+
+- **Where is the site index kept?** It's the calendar's own list of sites, in order. So `unpack` is
+  given today's calendar, or a file with just its `site` lines.
+- **Is a renamed site a different layout?** Yes, even if only a letter's case has changed, since a
+  new name can't be told from one site removed and another added.
+- **Should a double booking stop a pack?** It does. If one of the two has a mistyped date, packing
+  it would show that party's real nights as free.
+- **Should a stay on a night when the site is closed, or isn't open, stop a pack?** It doesn't,
+  since a site may have to close after it was booked. The night is simply not free.
+
+## Rules that must always hold
+1. A site is free on a night exactly when it's open, not closed and not booked. So nobody is
+   offered a night that somebody else has.
+2. A stay never takes up the night of its departure date, so one party can arrive the day another
+   leaves.
+3. Packing and unpacking preserves every night's availability, even across leap days and the turn
+   of the year.
+4. One site's nights are never shown under another's name. If sites have been added, removed or
+   reordered, the old file is refused.
+5. A damaged file or a bad date gets a message, and never a crash or a guess.
+6. A pack that fails or is cut short leaves the earlier file as it was, and a pack never writes
+   over the calendar that it reads.
