@@ -1,0 +1,54 @@
+// Nights, runs of nights and stays.
+//
+// A night is known by the date on which it begins, and is held as a count of days. So leap days and
+// the turn of the year only matter where a date is read or written.
+import time
+
+pub type Night = time.DayNumber
+
+// One or more nights in a row, including both ends.
+pub data Nights { first: Night, last: Night } where first <= last
+
+// A party's visit, which lasts at least one night.
+pub data Stay { arrival: Night, departure: Night } where arrival < departure
+
+// Reads a date that's written as YYYY-MM-DD. Returns none if there's no such date.
+pub fn parse_night(text: Str) -> Night? { (try time.Date.parse(text)).day_number() }
+
+pub fn date_of(night: Night) -> time.Date { time.Date.from_day_number(night) }
+
+pub fn Nights.has(self, night: Int) -> Bool { @first <= night <= @last }
+
+pub fn Nights.count(self) -> Size { @last - @first + 1 }
+
+// Returns the nights that are in both runs, or none if there aren't any.
+pub fn Nights.overlap(self, other: Nights) -> Nights? {
+  claim every night: Int {
+    (result is some(both) and both.has(night)) == (@has(night) and other.has(night))
+  }
+
+  first = max(@first, other.first)
+  last = min(@last, other.last)
+  if first <= last { Nights { first, last } } else { none }
+}
+
+Nights is Shown {
+  fn text(self) -> Text {
+    if @first == @last { return "{date_of(@first)}" }
+    "{date_of(@first)} through {date_of(@last)}"
+  }
+}
+
+// Returns the nights that the party sleeps at the site.
+pub fn Stay.nights(self) -> Nights {
+  claim every night: Int { result.has(night) == (@arrival <= night < @departure) }
+
+  Nights { first: @arrival, last: @departure - 1 }
+}
+
+// One party can arrive on the day that another leaves.
+pub proof fn back_to_back_stays_share_no_night(leaving: Stay, arriving: Stay) {
+  require leaving.departure == arriving.arrival
+
+  claim leaving.nights().overlap(arriving.nights()) is none
+}
