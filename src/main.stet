@@ -1,3 +1,3 @@
-import ./nights
+import ./entries
 
 fn main() {}

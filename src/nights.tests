@@ -1,8 +1,4 @@
-fn night(date: Str) -> Night { parse_night(date) else panic("not a date") }
-
-fn stay(arrival: Str, departure: Str) -> Stay {
-  Stay { arrival: night(arrival), departure: night(departure) }
-}
+import ./helpers { stay }
 
 test "a stay ends on the night before its departure" {
   expect "{stay("2027-07-01", "2027-07-04").nights()}" == "2027-07-01 through 2027-07-03"

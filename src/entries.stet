@@ -1,0 +1,119 @@
+// Reads each line of a calendar by itself. README.md describes the format.
+import unicode
+import ./nights { Night, Nights, Stay, date_of }
+
+const byte_order_mark = "\u{feff}"
+
+// What one line says.
+pub type Entry = season(Nights) | site(name: Text) | open(Nights) | closed(Nights) | booked(Stay)
+
+pub data Line { number: Int, entry: Entry }
+
+// What can be wrong with a line, whatever the other lines say.
+pub type Problem =
+  | not_utf8
+  | stray_carriage_return
+  | unknown_keyword(Text)
+  | no_name
+  | unprintable_name
+  | not_nights(keyword: Text)
+  | not_a_stay
+  | not_a_date(Text)
+  | no_such_date(Text)
+  | ends_before_start(first: Night, last: Night)
+  | no_nights(arrival: Night, departure: Night)
+
+Problem is Shown {
+  fn text(self) -> Text {
+    match self {
+      :not_utf8 => "this line isn't UTF-8 text"
+      :stray_carriage_return => "this line has a carriage return with no line feed after it"
+      :unknown_keyword(word) =>
+        "expected season, site, open, closed or booked, but found \"{word}\""
+      :no_name => "this site has no name"
+      :unprintable_name => "this site's name has a control character in it"
+      :not_nights(keyword) => "expected \"{keyword} DATE\" or \"{keyword} DATE through DATE\""
+      :not_a_stay => "expected \"booked DATE departs DATE\""
+      :not_a_date(word) => "expected a date as YYYY-MM-DD, but found \"{word}\""
+      :no_such_date(word) => "there's no such date as {word}"
+      :ends_before_start(first, last) =>
+        "the last night, {date_of(last)}, is before the first, {date_of(first)}"
+      :no_nights(arrival, departure) =>
+        "the departure, {date_of(departure)}, has to be after the arrival, {date_of(arrival)}"
+    }
+  }
+}
+
+pub data BadLine { number: Int, problem: Problem }
+
+// Returns the lines that say something, or fails at the first that can't be read.
+pub fn read_lines(file: [u8]) -> List<Line> {
+  contents = file.strip_prefix(byte_order_mark) else file
+  var lines = List<Line>()
+  for at, bytes in contents.lines() {
+    number = at + 1
+    found = parse_line(bytes) catch problem { fail BadLine { number, problem } }
+    if found is some(entry) { lines.push(Line { number, entry }) }
+  }
+
+  lines
+}
+
+// Returns none for a blank line or a comment.
+fn parse_line(bytes: [u8]) -> Entry? {
+  text = bytes.utf8() else fail Problem.not_utf8
+
+  // An editor may show this as the end of a line, and then a comment could hide a booking.
+  if text.has('\r') { fail Problem.stray_carriage_return }
+
+  // A name may have a # in it, as "Cabin #3" does, so only other lines can end with a comment.
+  words = unicode.words(text)
+  if words is ["site", ..] { return :site(parse_name(words[1..])) }
+
+  parts = unicode.words(text.cut('#').0)
+  keyword = try parts.first()
+  match keyword {
+    "season" => :season(parse_nights(keyword, parts[1..]))
+    "open" => :open(parse_nights(keyword, parts[1..]))
+    "closed" => :closed(parse_nights(keyword, parts[1..]))
+    "booked" => :booked(parse_stay(parts[1..]))
+    else => fail Problem.unknown_keyword(keyword)
+  }
+}
+
+// Spacing, and how an accent was typed, can't be seen, so they don't make a different name.
+fn parse_name(words: [Str]) -> Text {
+  if words.is_empty() { fail Problem.no_name }
+  name = unicode.nfc(words.join(" "))
+  if name.chars.any(char => char.is_unsafe_to_print()) { fail Problem.unprintable_name }
+  name
+}
+
+fn parse_nights(keyword: Str, words: [Str]) -> Nights {
+  (first, last) = match words {
+    [date] => (parse_date(date), parse_date(date))
+    [start, "through", end] => (parse_date(start), parse_date(end))
+    else => fail Problem.not_nights(keyword)
+  }
+
+  if last < first { fail Problem.ends_before_start(first, last) }
+  Nights { first, last }
+}
+
+// A stay has its own word in place of "through", since its second date isn't one of its nights.
+fn parse_stay(words: [Str]) -> Stay {
+  [start, "departs", end] = words else fail Problem.not_a_stay
+  arrival = parse_date(start)
+  departure = parse_date(end)
+  if departure <= arrival { fail Problem.no_nights(arrival, departure) }
+  Stay { arrival, departure }
+}
+
+fn parse_date(word: Str) -> Night {
+  if nights.parse_night(word) is some(night) { return night }
+  fail if looks_like_date(word) { Problem.no_such_date(word) } else { Problem.not_a_date(word) }
+}
+
+fn looks_like_date(word: Str) -> Bool {
+  word.bytes.map(byte => if byte.is_digit() { u8('0') } else { byte }) == "0000-00-00".bytes
+}

@@ -1,0 +1,55 @@
+import ./helpers { stay, through }
+
+fn problem_with(line: [u8]) -> Text {
+  _ = parse_line(line) catch problem { return "{problem}" }
+  "nothing"
+}
+
+test "each kind of line is read" {
+  winter = through("2027-12-20", "2028-03-05")
+  expect parse_line("season 2027-12-20 through 2028-03-05") == :season(winter)
+  expect parse_line("site Lakeside 1") == :site("Lakeside 1")
+  expect parse_line("\topen  2027-12-20 through 2028-03-05 ") == :open(winter)
+  expect parse_line("closed 2028-02-29") == :closed(through("2028-02-29", "2028-02-29"))
+  expect parse_line("booked 2027-12-30 departs 2028-01-02  # Okafor")
+    == :booked(stay("2027-12-30", "2028-01-02"))
+}
+
+test "a name keeps its #, but not its spacing or the way an accent was typed" {
+  expect parse_line("  site  Cabin \u{a0}#3 ") == :site("Cabin #3")
+  expect parse_line("site Cre\u{300}te") == :site("Cr\u{e8}te")
+}
+
+test "comments, blank lines, CR LF and a byte order mark are passed over" {
+  expect read_lines("\u{feff}site A\r\n\r\n  # site B\r\n#site C\r\nsite D")
+    == [Line { number: 1, entry: :site("A") }, Line { number: 5, entry: :site("D") }]
+}
+
+test "a failure gives the first bad line's number" {
+  expect read_lines("site A\n\nsite\nopen") fails BadLine { number: 3, problem: :no_name }
+}
+
+test "a bad date is explained" {
+  expect problem_with("open 2027-02-29") == "there's no such date as 2027-02-29"
+  expect problem_with("open 7/1/2027") == "expected a date as YYYY-MM-DD, but found \"7/1/2027\""
+  expect problem_with("closed 2028-01-02 through 2027-12-30")
+    == "the last night, 2027-12-30, is before the first, 2028-01-02"
+  expect problem_with("booked 2027-07-01 departs 2027-07-01")
+    == "the departure, 2027-07-01, has to be after the arrival, 2027-07-01"
+}
+
+test "a stay and a run of nights can't be written in each other's way" {
+  expect problem_with(each("booked 2027-07-01 through 2027-07-03", "booked 2027-07-01"))
+    == "expected \"booked DATE departs DATE\""
+  expect problem_with("closed 2027-07-01 departs 2027-07-03")
+    == "expected \"closed DATE\" or \"closed DATE through DATE\""
+}
+
+test "a line that isn't understood is never skipped" {
+  expect problem_with("boked 2027-07-01 departs 2027-07-03")
+    == "expected season, site, open, closed or booked, but found \"boked\""
+  expect parse_line("open 2027-07-01 2027-07-03") fails :not_nights(_)
+  expect parse_line("# July\rbooked 2027-07-01 departs 2027-07-03") fails :stray_carriage_return
+  expect parse_line("site A\u{1b}[2J") fails :unprintable_name
+  expect parse_line([0xff]) fails :not_utf8
+}
