@@ -7,6 +7,15 @@ const byte_order_mark = "\u{feff}"
 // What one line says.
 pub type Entry = season(Nights) | site(name: Text) | open(Nights) | closed(Nights) | booked(Stay)
 
+// Returns the nights that the line is about, if it has dates.
+pub fn Entry.nights(self) -> Nights? {
+  match self {
+    :season(run) | :open(run) | :closed(run) => run
+    :booked(stay) => stay.nights()
+    :site(_) => none
+  }
+}
+
 pub data Line { number: Int, entry: Entry }
 
 // What can be wrong with a line, whatever the other lines say.

@@ -1,3 +1,3 @@
-import ./entries
+import ./calendar
 
 fn main() {}

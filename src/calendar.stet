@@ -1,0 +1,91 @@
+// A season's calendar, put together from its lines.
+import unicode
+import ./entries { Line }
+import ./nights { Nights, Stay }
+
+pub data Calendar { season: Nights, sites: List<Site> }
+
+pub data Site {
+  name: Text,
+  open: List<Nights> = [],
+  closed: List<Nights> = [],
+  stays: List<Stay> = [],
+}
+
+// The ways in which lines that can each be read may still not make a calendar.
+pub type Mistake =
+  | no_season
+  | no_sites
+  | second_season(line: Int, earlier_line: Int)
+  | repeated_site(line: Int, earlier_line: Int)
+  | dates_without_site(line: Int)
+  | outside_season(line: Int, season: Nights)
+
+Mistake is Shown {
+  fn text(self) -> Text {
+    match self {
+      :no_season => "expected a line with \"season DATE through DATE\""
+      :no_sites => "expected at least one line with \"site NAME\""
+      :second_season(line, earlier) => "line {line}: the season was already given on line {earlier}"
+      :repeated_site(line, earlier) => "line {line}: this site is already listed on line {earlier}"
+      :dates_without_site(line) => "line {line}: these dates need a site line above them"
+      :outside_season(line, season) =>
+        "line {line}: none of these nights is in the season, {season}"
+    }
+  }
+}
+
+pub fn read(file: [u8]) -> Calendar {
+  lines = entries.read_lines(file)
+  season = find_season(lines)
+  check_site_names(lines)
+
+  var sites = List<Site>()
+  for line in lines {
+    match line.entry {
+      :season(_) => {}
+      :site(name) => sites.push(Site { name })
+      :open(run) => site_above(edit sites, line).open.push(run)
+      :closed(run) => site_above(edit sites, line).closed.push(run)
+      :booked(stay) => site_above(edit sites, line).stays.push(stay)
+    }
+
+    // Dates may run over the season's edge, but if they miss it altogether, that's likely a wrong
+    // year, and the nights that were meant would be packed wrongly.
+    if line.entry.nights() is some(run) and run.overlap(season) is none {
+      fail Mistake.outside_season(line.number, season)
+    }
+  }
+
+  Calendar { season, sites }
+}
+
+// Returns the site that a line of dates belongs to, given the sites that have been read so far.
+fn site_above(edit sites: List<Site>, line: Line) -> edit Site fails Mistake {
+  if sites.is_empty() { fail Mistake.dates_without_site(line.number) }
+  sites[sites.size - 1]
+}
+
+fn find_season(lines: [Line]) -> Nights {
+  seasons = lines.filter_map(line => {
+    if line.entry is :season(season) { (line.number, season) } else { none }
+  })
+
+  match seasons {
+    [] => fail Mistake.no_season
+    [(_, season)] => season
+    [(earlier, _), (line, _), ..] => fail Mistake.second_season(line, earlier)
+  }
+}
+
+// Checks that there's a site, and that no two have names that a person would take for the same.
+fn check_site_names(lines: [Line]) {
+  var first_lines = Map<Text, Int>()
+  for line in lines {
+    :site(name) = line.entry else continue
+    earlier = first_lines.get_or_insert(unicode.name_key(name), line.number)
+    if earlier != line.number { fail Mistake.repeated_site(line.number, earlier) }
+  }
+
+  if first_lines.is_empty() { fail Mistake.no_sites }
+}

@@ -1,0 +1,60 @@
+import ./helpers { stay, through }
+
+const july = "season 2027-07-01 through 2027-07-31\n"
+
+fn mistake_in(text: Str) -> Text {
+  _ = read(text) catch e { return "{e}" }
+  "nothing"
+}
+
+test "dates belong to the site above them, and sites keep their order" {
+  text = """
+    season 2027-07-01 through 2027-07-31
+    site B
+      booked 2027-07-02 departs 2027-07-05
+      open 2027-07-01 through 2027-07-10
+      open 2027-07-20 through 2027-07-31
+    site C
+    site A
+      closed 2027-07-04
+    """
+  expect read(text) == Calendar {
+    season: through("2027-07-01", "2027-07-31"),
+    sites: [
+      Site {
+        name: "B",
+        open: [through("2027-07-01", "2027-07-10"), through("2027-07-20", "2027-07-31")],
+        stays: [stay("2027-07-02", "2027-07-05")],
+      },
+      Site { name: "C" },
+      Site { name: "A", closed: [through("2027-07-04", "2027-07-04")] },
+    ],
+  }
+}
+
+test "a calendar has one season, and one site or more" {
+  expect mistake_in(each("", "site A")) == "expected a line with \"season DATE through DATE\""
+  expect mistake_in(july) == "expected at least one line with \"site NAME\""
+  expect mistake_in("{july}site A\n{july}") == "line 3: the season was already given on line 1"
+}
+
+test "a site can't be listed twice, even in another case" {
+  expect mistake_in("{july}site Oak\nsite Elm\nsite {each("Oak", "OAK")}")
+    == "line 4: this site is already listed on line 2"
+}
+
+test "dates above the first site are refused" {
+  expect mistake_in("{july}closed 2027-07-04\nsite A")
+    == "line 2: these dates need a site line above them"
+}
+
+test "dates may run over the season's edge" {
+  line = each("booked 2027-06-28 departs 2027-07-02", "open 2027-07-31 through 2027-09-01")
+  expect mistake_in("{july}site A\n{line}") == "nothing"
+}
+
+test "dates that miss the season are refused" {
+  line = each("booked 2027-06-28 departs 2027-07-01", "open 2027-08-01", "closed 2026-07-04")
+  expect mistake_in("{july}site A\n{line}")
+    == "line 3: none of these nights is in the season, 2027-07-01 through 2027-07-31"
+}
