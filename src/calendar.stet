@@ -1,7 +1,7 @@
 // A season's calendar, put together from its lines.
 import unicode
 import ./entries { Line }
-import ./nights { Nights, Stay }
+import ./nights { Night, Nights, Stay, date_of }
 
 pub data Calendar { season: Nights, sites: List<Site> }
 
@@ -20,6 +20,7 @@ pub type Mistake =
   | repeated_site(line: Int, earlier_line: Int)
   | dates_without_site(line: Int)
   | outside_season(line: Int, season: Nights)
+  | double_booking(site: Text, night: Night)
 
 Mistake is Shown {
   fn text(self) -> Text {
@@ -31,6 +32,7 @@ Mistake is Shown {
       :dates_without_site(line) => "line {line}: these dates need a site line above them"
       :outside_season(line, season) =>
         "line {line}: none of these nights is in the season, {season}"
+      :double_booking(site, night) => "site {site} is booked twice on the night of {date_of(night)}"
     }
   }
 }
@@ -54,6 +56,12 @@ pub fn read(file: [u8]) -> Calendar {
     // year, and the nights that were meant would be packed wrongly.
     if line.entry.nights() is some(run) and run.overlap(season) is none {
       fail Mistake.outside_season(line.number, season)
+    }
+  }
+
+  for site in sites {
+    if nights.find_double_booking(site.stays) is some(night) {
+      fail Mistake.double_booking(site.name, night)
     }
   }
 

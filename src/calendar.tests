@@ -58,3 +58,15 @@ test "dates that miss the season are refused" {
   expect mistake_in("{july}site A\n{line}")
     == "line 3: none of these nights is in the season, 2027-07-01 through 2027-07-31"
 }
+
+test "one party can arrive on the day that another leaves, but no earlier" {
+  later = "{july}site A\nbooked 2027-07-04 departs 2027-07-06\n"
+  expect mistake_in("{later}booked 2027-07-01 departs 2027-07-04") == "nothing"
+  expect mistake_in("{later}booked 2027-07-{each("01", "04")} departs 2027-07-{each("05", "20")}")
+    == "site A is booked twice on the night of 2027-07-04"
+}
+
+test "two sites can be booked for the same night" {
+  booking = "booked 2027-07-04 departs 2027-07-06\n"
+  expect mistake_in("{july}site A\n{booking}site B\n{booking}") == "nothing"
+}

@@ -46,6 +46,30 @@ pub fn Stay.nights(self) -> Nights {
   Nights { first: @arrival, last: @departure - 1 }
 }
 
+// Returns a night that two of the stays both take up, if there is one.
+pub fn find_double_booking(stays: [Stay]) -> Night? {
+  claim if result is some(night) { parties_on(stays, night) > 1 }
+  claim if result is none {
+    every night: Int { parties_on(stays, night) <= 1 }
+  }
+
+  in_order = stays.sorted_by(stay => stay.arrival)
+  for at, stay in in_order {
+    invariant every night: Int { parties_on(in_order[..at], night) <= 1 }
+    invariant every night: Int {
+      if at > 0 and night >= in_order[at - 1].departure { parties_on(in_order[..at], night) == 0 }
+    }
+
+    if at > 0 and stay.arrival < in_order[at - 1].departure { return stay.arrival }
+  }
+
+  none
+}
+
+spec fn parties_on(stays: [Stay], night: Int) -> Int {
+  stays.count(stay => stay.arrival <= night < stay.departure)
+}
+
 // One party can arrive on the day that another leaves.
 pub proof fn back_to_back_stays_share_no_night(leaving: Stay, arriving: Stay) {
   require leaving.departure == arriving.arrival
