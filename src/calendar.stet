@@ -3,7 +3,11 @@ import unicode
 import ./entries { Line }
 import ./nights { Night, Nights, Stay, date_of }
 
-pub data Calendar { season: Nights, sites: List<Site> }
+const max_sites = 0xffff_ffff  // This is the most that a packed file's header can hold.
+
+pub type SiteCount = Int where 1 <= it <= max_sites
+
+pub data Calendar { season: Nights, sites: List<Site> } where 1 <= sites.size <= max_sites
 
 pub data Site {
   name: Text,
@@ -16,6 +20,7 @@ pub data Site {
 pub type Mistake =
   | no_season
   | no_sites
+  | too_many_sites
   | second_season(line: Int, earlier_line: Int)
   | repeated_site(line: Int, earlier_line: Int)
   | dates_without_site(line: Int)
@@ -27,6 +32,7 @@ Mistake is Shown {
     match self {
       :no_season => "expected a line with \"season DATE through DATE\""
       :no_sites => "expected at least one line with \"site NAME\""
+      :too_many_sites => "a packed file can't hold more than {max_sites.with_commas()} sites"
       :second_season(line, earlier) => "line {line}: the season was already given on line {earlier}"
       :repeated_site(line, earlier) => "line {line}: this site is already listed on line {earlier}"
       :dates_without_site(line) => "line {line}: these dates need a site line above them"
@@ -59,6 +65,7 @@ pub fn read(file: [u8]) -> Calendar {
     }
   }
 
+  check_site_count(sites.size)
   for site in sites {
     if nights.find_double_booking(site.stays) is some(night) {
       fail Mistake.double_booking(site.name, night)
@@ -86,7 +93,7 @@ fn find_season(lines: [Line]) -> Nights {
   }
 }
 
-// Checks that there's a site, and that no two have names that a person would take for the same.
+// Checks that no two sites have names that a person would take for the same.
 fn check_site_names(lines: [Line]) {
   var first_lines = Map<Text, Int>()
   for line in lines {
@@ -94,6 +101,11 @@ fn check_site_names(lines: [Line]) {
     earlier = first_lines.get_or_insert(unicode.name_key(name), line.number)
     if earlier != line.number { fail Mistake.repeated_site(line.number, earlier) }
   }
+}
 
-  if first_lines.is_empty() { fail Mistake.no_sites }
+fn check_site_count(count: Size) {
+  claim succeeds == (1 <= count <= max_sites)
+
+  if count == 0 { fail Mistake.no_sites }
+  if count > max_sites { fail Mistake.too_many_sites }
 }

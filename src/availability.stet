@@ -1,0 +1,105 @@
+// Which sites are free on which nights, as one bit per site per night.
+import ./bits
+import ./calendar { Calendar, Site, SiteCount }
+import ./nights { Night, Nights }
+
+// The bitmap has the first site's nights in order, then the second's, and so on, with no gaps. A
+// bit is set if the site is free. Sites have no names here, only positions in the site index.
+pub data Availability { season: Nights, site_count: SiteCount, bitmap: List<u8> }
+  where bitmap.size == bitmap_size(season, site_count)
+
+pub fn bitmap_size(season: Nights, site_count: SiteCount) -> Size {
+  bits.bytes_for(site_count * season.count())
+}
+
+pub spec fn Availability.is_free(self, site: Int, night: Int) -> Bool {
+  0 <= site < @site_count
+    and @season.has(night)
+    and bits.get(@bitmap, site * @season.count() + night - @season.first)
+}
+
+// The rule, in the calendar's own terms.
+pub spec fn is_free_in_calendar(site: Site, night: Int) -> Bool {
+  site.open.any(run => run.first <= night <= run.last)
+    and not site.closed.any(run => run.first <= night <= run.last)
+    and not site.stays.any(stay => stay.arrival <= night < stay.departure)
+}
+
+pub fn of(calendar: Calendar) -> Availability {
+  claim result.season == calendar.season and result.site_count == calendar.sites.size
+  claim every at, site in calendar.sites {
+    every night in calendar.season.first..=calendar.season.last {
+      result.is_free(at, night) == is_free_in_calendar(site, night)
+    }
+  }
+
+  season = calendar.season
+  site_count = calendar.sites.size
+  var bitmap = List.filled(bitmap_size(season, site_count), u8(0))
+  for at, site in calendar.sites {
+    invariant every bit in at * season.count()..8 * bitmap.size { not bits.get(bitmap, bit) }
+    invariant every done in 0..at { row_of(season, done).shows(bitmap, calendar.sites[done]) }
+
+    row_of(season, at).write(edit bitmap, site)
+  }
+
+  Availability { season, site_count, bitmap }
+}
+
+// Where one site's nights are in the bitmap.
+data Row { start: Size, season: Nights }
+
+fn row_of(season: Nights, site: Size) -> Row { Row { start: site * season.count(), season } }
+
+fn Row.end(self) -> Int { @start + @season.count() }
+
+fn Row.bit_of(self, night: Night) -> Int { @start + night - @season.first }
+
+fn Row.night_of(self, bit: Int) -> Int { @season.first + bit - @start }
+
+// Writes a site's nights into a row that's blank.
+fn Row.write(self, edit bitmap: [u8], site: Site) {
+  require @end() <= 8 * bitmap.size
+  proved require every bit in @start..@end() { not bits.get(bitmap, bit) }
+  claim every bit in 0..8 * bitmap.size {
+    bits.get(bitmap, bit)
+      == if @start <= bit < @end() {
+        is_free_in_calendar(site, @night_of(bit))
+      } else {
+        bits.get(old bitmap, bit)
+      }
+  }
+
+  @mark(edit bitmap, site.open, true)
+  @mark(edit bitmap, site.closed, false)
+  @mark(edit bitmap, site.stays.map(stay => stay.nights()), false)
+}
+
+spec fn Row.shows(self, bitmap: [u8], site: Site) -> Bool {
+  @end() <= 8 * bitmap.size and every bit in @start..@end() {
+    bits.get(bitmap, bit) == is_free_in_calendar(site, @night_of(bit))
+  }
+}
+
+// Marks the nights of each run as free or not, apart from any that are outside the season.
+fn Row.mark(self, edit bitmap: [u8], runs: [Nights], is_free: Bool) {
+  require @end() <= 8 * bitmap.size
+  claim every bit in 0..8 * bitmap.size {
+    bits.get(bitmap, bit) == if @covers(runs, bit) { is_free } else { bits.get(old bitmap, bit) }
+  }
+
+  for at, run in runs {
+    invariant every bit in 0..8 * bitmap.size {
+      bits.get(bitmap, bit)
+        == if @covers(runs[..at], bit) { is_free } else { bits.get(old bitmap, bit) }
+    }
+
+    if run.overlap(@season) is some(part) {
+      bits.fill(edit bitmap, @bit_of(part.first), @bit_of(part.last) + 1, is_free)
+    }
+  }
+}
+
+spec fn Row.covers(self, runs: [Nights], bit: Int) -> Bool {
+  @start <= bit < @end() and runs.any(run => run.has(@night_of(bit)))
+}

@@ -1,0 +1,29 @@
+fn bitmap_of(text: Str) -> List<u8> { of(calendar.read(text)).bitmap }
+
+test "a bitmap, worked by hand" {
+  text = """
+    season 2028-02-26 through 2028-03-02
+    site A
+      open 2028-02-26 through 2028-03-02
+      booked 2028-02-27 departs 2028-02-29
+    site B
+      closed 2028-03-01
+      open 2028-02-28 through 2028-03-02
+    """
+
+  // Read from the right, A's six nights are 111001, and B's are 101100.
+  expect bitmap_of(text) == [0b00_111001, 0b1011]
+}
+
+test "dates that run over the season's edge don't reach a neighbor's nights" {
+  text = """
+    season 2027-12-31 through 2028-01-01
+    site A
+    site B
+      open 2027-12-01 through 2028-01-31
+    site C
+      booked 2027-12-20 departs 2028-01-05
+    site D
+    """
+  expect bitmap_of(text) == [0b00_00_11_00]
+}
