@@ -75,6 +75,18 @@ pub fn read(file: [u8]) -> Calendar {
   Calendar { season, sites }
 }
 
+// Returns the site index: the sites' names, in order.
+pub fn Calendar.index(self) -> List<Text> { @sites.map(site => site.name) }
+
+// Reads just the site index, from a calendar or from a file that only has site lines.
+pub fn read_index(file: [u8]) -> List<Text> {
+  lines = entries.read_lines(file)
+  check_site_names(lines)
+  index: List<Text> = lines.filter_map(line => if line.entry is :site(name) { name } else { none })
+  check_site_count(index.size)
+  index
+}
+
 // Returns the site that a line of dates belongs to, given the sites that have been read so far.
 fn site_above(edit sites: List<Site>, line: Line) -> edit Site fails Mistake {
   if sites.is_empty() { fail Mistake.dates_without_site(line.number) }

@@ -70,3 +70,15 @@ test "two sites can be booked for the same night" {
   booking = "booked 2027-07-04 departs 2027-07-06\n"
   expect mistake_in("{july}site A\n{booking}site B\n{booking}") == "nothing"
 }
+
+test "the index is the same from a calendar as from its site lines" {
+  text = "{july}site B\nopen 2027-07-04\nsite A\n"
+  expect read(text).index() == ["B", "A"]
+  expect read_index(each(text[..], "site B\nsite A")) == ["B", "A"]
+}
+
+test "an index is refused if it's empty, repeats a site or may have a mistyped one" {
+  expect read_index("") fails Mistake.no_sites
+  expect read_index("site A\nsite A") fails Mistake.repeated_site(2, 1)
+  expect read_index("site A\nstie B") fails entries.BadLine { number: 2, .. }
+}

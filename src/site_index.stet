@@ -1,0 +1,54 @@
+// The site index is the sites' names, in order. A packed file's bits only make sense against the
+// index that it was made with, so it records that index's fingerprint.
+import sha256
+
+pub const fingerprint_size = 32
+
+pub fn fingerprint(index: [Text]) -> [u8; fingerprint_size] { sha256.sha256(listing(index)) }
+
+// Each name follows its length, so that "A1", "2" and "A", "12" come out differently.
+fn listing(index: [Text]) -> List<u8> {
+  claim result == listed(index)
+
+  var bytes = List<u8>()
+  for at, name in index {
+    invariant bytes + listed(index[at..]) == listed(index)
+
+    bytes.put_be64(u64(name.size))
+    bytes.extend(name)
+  }
+
+  bytes
+}
+
+spec fn listed(index: [Text]) -> [u8] {
+  name = index.first() else return []
+  big_endian_bytes(name.size, 8) + name.bytes + listed(index[1..])
+}
+
+// Any change to the index changes what's hashed, so only a SHA-256 collision could hide one.
+pub proof fn different_indexes_are_listed_differently(a: [Text], b: [Text]) {
+  // A proof's texts may be of any length, but a real one is never this long.
+  require a.all(name => name.size < 1 << 64), b.all(name => name.size < 1 << 64)
+
+  claim if listed(a) == listed(b) { a == b }
+
+  if a.size > 0 and b.size > 0 and listed(a) == listed(b) {
+    first_name_reads_back(a)
+    first_name_reads_back(b)
+    different_indexes_are_listed_differently(a[1..], b[1..])
+  }
+}
+
+proof fn first_name_reads_back(index: [Text]) {
+  require index.size > 0, index[0].size < 1 << 64
+
+  spec end = 8 + index[0].size
+  claim end <= listed(index).size
+  claim big_endian(listed(index)[..8]) == index[0].size
+  claim listed(index)[8..end] == index[0].bytes
+  claim listed(index)[end..] == listed(index[1..])
+
+  prove pow256(8) == 1 << 64
+  prove listed(index)[..8] == big_endian_bytes(index[0].size, 8)
+}
