@@ -4,7 +4,13 @@ import sha256
 
 pub const fingerprint_size = 32
 
-pub fn fingerprint(index: [Text]) -> [u8; fingerprint_size] { sha256.sha256(listing(index)) }
+pub fn fingerprint(index: [Text]) -> [u8; fingerprint_size] {
+  claim result == digest_of(index)
+
+  sha256.sha256(listing(index))
+}
+
+pub spec fn digest_of(index: [Text]) -> [u8] { sha256.sha256_of(listed(index)) }
 
 // Each name follows its length, so that "A1", "2" and "A", "12" come out differently.
 fn listing(index: [Text]) -> List<u8> {
