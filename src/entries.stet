@@ -55,6 +55,10 @@ Problem is Shown {
 
 pub data BadLine { number: Int, problem: Problem }
 
+BadLine is Shown {
+  fn text(self) -> Text { "line {@number}: {@problem}" }
+}
+
 // Returns the lines that say something, or fails at the first that can't be read.
 pub fn read_lines(file: [u8]) -> List<Line> {
   contents = file.strip_prefix(byte_order_mark) else file

@@ -1,0 +1,83 @@
+// These tests run the real main on a simulated machine.
+import server/scenarios {
+  CommandResult, check_all_or_nothing, check_concurrent, read_file, read_file_bytes, run_command,
+  write_file,
+}
+
+const winter = """
+  # Pine Hollow
+  season 2027-12-20 through 2028-03-05
+
+  site Lakeside 1
+    open 2027-12-20 through 2028-03-05
+    booked 2027-12-30 departs 2028-01-02  # Okafor
+    booked 2028-01-02 departs 2028-01-05  # Lindqvist
+    closed 2028-02-27 through 2028-02-28
+
+  site Cabin #2
+    open 2028-02-28 through 2028-03-02
+    booked 2028-02-29 departs 2028-03-02
+
+  site Meadow
+  """
+
+const one_night = "season 2027-07-04\nsite A\nopen 2027-07-04"
+
+fn with_tool(scene: fn()) {
+  scenarios.run(
+    main,
+    autostart: false,
+    files: [("winter.txt", winter), ("short.txt", one_night)],
+    scene,
+  )
+}
+
+fn refused(exit_code: u8, message: Str) -> CommandResult {
+  CommandResult { exit_code, stderr: "campbits: {message}\n" }
+}
+
+test "a packed file takes one bit per site per night, and 53 bytes more" with scenarios {
+  with_tool(() => {
+    expect run_command("pack winter.txt --out winter.camp") == CommandResult {}
+    expect read_file_bytes("winter.camp")?.size == 53 + (3 * 77).ceil_div(8)
+  })
+}
+
+test "a bad calendar is explained, and the earlier file is kept" with scenarios {
+  with_tool(() => {
+    write_file("out", "earlier")
+    write_file("bad.txt", "{one_night}\nclosed 2027-02-29")
+    expect run_command("pack bad.txt -o out")
+      == refused(1, "bad.txt: line 4: there's no such date as 2027-02-29")
+    write_file("bad.txt", "{one_night}\nsite A")
+    expect run_command("pack bad.txt -o out")
+      == refused(1, "bad.txt: line 4: this site is already listed on line 2")
+    expect read_file("out") == "earlier"
+  })
+}
+
+test "a pack never replaces its own calendar" with scenarios {
+  with_tool(() => {
+    expect run_command("pack winter.txt -o ./winter.txt")
+      == refused(2, "./winter.txt: the packed file would replace the calendar")
+    expect read_file("winter.txt") == winter
+  })
+}
+
+test "a missing file or option is reported" with scenarios {
+  with_tool(() => {
+    expect run_command("pack none.txt -o out") == refused(2, "none.txt: no such file or folder")
+    expect run_command("pack winter.txt").exit_code == 2
+  })
+}
+
+test "whatever fails, the packed file is the old one or the new one" with scenarios {
+  with_tool(() => {
+    expect run_command("pack short.txt -o out") == CommandResult {}
+    check_all_or_nothing("pack winter.txt -o out")
+  })
+}
+
+test "two packs to one file act as if one ran after the other" with scenarios {
+  with_tool(() => check_concurrent("pack winter.txt -o out", "pack short.txt -o out"))
+}
