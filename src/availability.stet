@@ -46,6 +46,35 @@ pub fn of(calendar: Calendar) -> Availability {
   Availability { season, site_count, bitmap }
 }
 
+// Returns the site's free nights in order, as runs that are each as long as they can be.
+pub fn Availability.free_runs(self, site: Size) -> List<Nights> {
+  require site < @site_count
+  claim every night: Int { result.any(run => run.has(night)) == @is_free(site, night) }
+  claim every at in 1..result.size { result[at - 1].last + 1 < result[at].first }
+
+  row = row_of(@season, site)
+  var runs = List<Nights>()
+  var start = bits.find(@bitmap, row.start, row.end(), true)
+  while start < row.end() {
+    invariant row.start <= start <= row.end()
+    invariant start == row.end() or bits.get(@bitmap, start)
+    invariant every night: Int {
+      runs.any(run => run.has(night)) == (night < row.night_of(start) and @is_free(site, night))
+    }
+
+    invariant every at in 1..runs.size { runs[at - 1].last + 1 < runs[at].first }
+    invariant if start < row.end() and runs.last() is some(run) {
+      run.last + 1 < row.night_of(start)
+    }
+
+    end = bits.find(@bitmap, start, row.end(), false)
+    runs.push(Nights { first: row.night_of(start), last: row.night_of(end - 1) })
+    start = bits.find(@bitmap, end, row.end(), true)
+  }
+
+  runs
+}
+
 // Where one site's nights are in the bitmap.
 data Row { start: Size, season: Nights }
 

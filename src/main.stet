@@ -5,21 +5,30 @@ import system
 import ./availability
 import ./calendar
 import ./packed_file
+import ./report
 
-// Packs a campsite calendar into one bit per site per night.
+// Packs a campsite calendar into one bit per site per night, and unpacks it again.
 type Command =
   | pack(calendar: cli.File, Pack)  // pack a text calendar
+  | unpack(file: cli.File, Unpack)  // print each site's free nights
 
 data Pack {
   out: cli.File,  // where to save the packed file
 }
 
+data Unpack {
+  sites: cli.File,  // the site index: today's calendar, or just its site lines
+}
+
 Command is cli.Cli
 Pack is cli.Cli { out as "-o --out FILE" }
+Unpack is cli.Cli { sites as "-s --sites CALENDAR" }
 
 table Trouble  | exit_code: u8 {
   bad_calendar | 1
   cannot_run   | 2
+  damaged_file | 3
+  other_layout | 4
 }
 
 data Refusal { trouble: Trouble, message: Text }
@@ -40,14 +49,29 @@ fn pack(source: cli.File, out: cli.File) {
   io.save_or_print(out.path(), add => add(packed))
 }
 
+fn unpack(source: cli.File, sites: cli.File) {
+  packed = io.read(source.path())
+  text = io.read(sites.path())
+  index = calendar.read_index(text) catch e { fail refusal(:bad_calendar, sites, "{e}") }
+  free = packed_file.decode(packed, index) catch e {
+    fail match e {
+      packed_file.Unreadable(damage) => refusal(:damaged_file, source, "{damage}")
+      packed_file.OtherLayout(layout) => refusal(:other_layout, source, "{layout}")
+    }
+  }
+
+  io.with_stdout(add => report.write(free, index, add))
+}
+
 fn run(command: Command) {
   match command {
     :pack(source, options) => pack(source, options.out)
+    :unpack(source, options) => unpack(source, options.sites)
   }
 }
 
 // Prints the message on standard error, with any control characters escaped, and returns the code.
-fn report(trouble: Trouble, message: Str) -> u8 {
+fn complain(trouble: Trouble, message: Str) -> u8 {
   io.report(trouble.exit_code, "campbits: {system.unquoted_line(message)}")
 }
 
@@ -55,8 +79,8 @@ fn main() -> u8 {
   command = cli.read<Command>("campbits") catch e { return cli.report(e) }
   run(command) catch e {
     return match e {
-      Refusal(refused) => report(refused.trouble, refused.message)
-      io.Error(error) => report(:cannot_run, error.unquoted())
+      Refusal(refused) => complain(refused.trouble, refused.message)
+      io.Error(error) => complain(:cannot_run, error.unquoted())
     }
   }
 

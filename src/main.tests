@@ -81,3 +81,84 @@ test "whatever fails, the packed file is the old one or the new one" with scenar
 test "two packs to one file act as if one ran after the other" with scenarios {
   with_tool(() => check_concurrent("pack winter.txt -o out", "pack short.txt -o out"))
 }
+
+const winter_report = """
+  season 2027-12-20 through 2028-03-05
+
+  site Lakeside 1
+    free 2027-12-20 through 2027-12-29 (10 nights)
+    free 2028-01-05 through 2028-02-26 (53 nights)
+    free 2028-02-29 through 2028-03-05 (6 nights)
+
+  site Cabin #2
+    free 2028-02-28 (1 night)
+    free 2028-03-02 (1 night)
+
+  site Meadow
+    no free nights
+
+  """
+
+// Runs a test's commands once the winter calendar has been packed into winter.camp.
+fn with_winter_packed(scene: fn()) {
+  with_tool(() => {
+    expect run_command("pack winter.txt --out winter.camp") == CommandResult {}
+    scene()
+  })
+}
+
+fn unpack_against(index: Str) -> CommandResult {
+  write_file("index", index)
+  run_command("unpack winter.camp --sites index")
+}
+
+test "free nights come back across the turn of the year and a leap day" with scenarios {
+  with_winter_packed(() => {
+    expect unpack_against(winter) == CommandResult { stdout: winter_report }
+  })
+}
+
+test "only the sites and their order have to stay the same" with scenarios {
+  with_winter_packed(() => {
+    for index in ["site Lakeside 1\nsite Cabin #2\nsite Meadow", "{winter}\nopen 2028-01-01"] {
+      expect unpack_against(index) == CommandResult { stdout: winter_report }
+    }
+  })
+}
+
+test "a file is refused once sites are added, removed or reordered" with scenarios {
+  start = "winter.camp: this file was made for a different site layout"
+  with_winter_packed(() => {
+    expect unpack_against("{winter}\nsite Ridge")
+      == refused(4, "{start}: it has 3 sites, and the index has 4")
+    expect unpack_against("site Lakeside 1\nsite Meadow")
+      == refused(4, "{start}: it has 3 sites, and the index has 2")
+    expect unpack_against("site Cabin #2\nsite Lakeside 1\nsite Meadow")
+      == refused(4, "{start}: sites have been reordered, renamed or replaced")
+  })
+}
+
+test "a damaged file is refused" with scenarios {
+  with_winter_packed(() => {
+    var file = read_file_bytes("winter.camp") else panic("it wasn't packed")
+    write_file("winter.camp", file[..60])
+    expect unpack_against(winter) == refused(
+      3,
+      "winter.camp: this file is damaged: it has 60 bytes, but its header calls for 82",
+    )
+
+    file[60] ^= 1
+    write_file("winter.camp", file)
+    expect unpack_against(winter)
+      == refused(3, "winter.camp: this file is damaged: its checksum doesn't match its contents")
+
+    expect run_command("unpack winter.txt -s winter.txt")
+      == refused(3, "winter.txt: this isn't a packed calendar, or its start is damaged")
+  })
+}
+
+test "a bad index is blamed, and not the packed file" with scenarios {
+  with_winter_packed(() => {
+    expect unpack_against("site") == refused(1, "index: line 1: this site has no name")
+  })
+}
