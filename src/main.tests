@@ -3,6 +3,7 @@ import server/scenarios {
   CommandResult, check_all_or_nothing, check_concurrent, read_file, read_file_bytes, run_command,
   write_file,
 }
+import ./model
 
 const winter = """
   # Pine Hollow
@@ -160,5 +161,18 @@ test "a damaged file is refused" with scenarios {
 test "a bad index is blamed, and not the packed file" with scenarios {
   with_winter_packed(() => {
     expect unpack_against("site") == refused(1, "index: line 1: this site has no name")
+  })
+}
+
+test "packing and unpacking matches the model" (
+  start: model.Start,
+  season: model.Span,
+  sites: model.Sites,
+) with scenarios {
+  (text, expected) = model.calendar_and_report(start, season, sites)
+  with_tool(() => {
+    write_file("calendar", text)
+    expect run_command("pack calendar -o packed") == CommandResult {}
+    expect run_command("unpack packed -s calendar") == CommandResult { stdout: expected }
   })
 }

@@ -1,0 +1,101 @@
+// A slow model of the spec. It shares no code with the program, and does its own date arithmetic.
+
+// Dates are counts of days from here, and each of these is shortly before an awkward date.
+pub table Start | year: Int | month: Int | day: Int {
+  new_year      | 2027      | 12         | 20
+  leap_year     | 2028      | 2          | 17
+  common_year   | 2027      | 2          | 17
+  century       | 2100      | 2          | 17
+  epoch         | 1969      | 12         | 20
+  first_year    | 0         | 1          | 1
+  last_year     | 9999      | 10         | 31
+}
+
+pub type Offset = Int where 0 <= it <= 30
+pub type Kind = open | closed | booked
+
+pub data Span { from: Offset, extra_nights: Offset }
+pub data Dates { kind: Kind, span: Span }
+
+pub type Sites = List<List<Dates>> where 1 <= it.size <= 6
+
+fn Span.end(self) -> Int { @from + @extra_nights + 1 }
+
+fn Span.has(self, night: Int) -> Bool { @from <= night < @end() }
+
+fn Span.meets(self, other: Span) -> Bool { @from < other.end() and other.from < @end() }
+
+fn date(start: Start, offset: Int) -> Text {
+  var year = start.year, month = start.month, day = start.day
+  for _ in 0..offset {
+    is_leap = year % 4 == 0 and (year % 100 != 0 or year % 400 == 0)
+    days = [31, if is_leap { 29 } else { 28 }, 31, 30, 31, 30, 31, 31, 30, 31, 30, 31][month - 1]
+    day += 1
+    if day > days { (month, day) = (month + 1, 1) }
+    if month > 12 { (year, month) = (year + 1, 1) }
+  }
+
+  "{year.zero_pad(4)}-{month.zero_pad(2)}-{day.zero_pad(2)}"
+}
+
+fn nights_text(start: Start, from: Int, end: Int) -> Text {
+  if end == from + 1 {
+    date(start, from)
+  } else {
+    "{date(start, from)} through {date(start, end - 1)}"
+  }
+}
+
+// Leaves out the lines that would be refused: dates that miss the season, and double bookings.
+fn acceptable(lines: [Dates], season: Span) -> List<Dates> {
+  var kept = List<Dates>()
+  for line in lines {
+    clashes = line.kind == :booked
+      and kept.any(other => other.kind == :booked and other.span.meets(line.span))
+    if line.span.meets(season) and not clashes { kept.push(line) }
+  }
+
+  kept
+}
+
+fn line_text(start: Start, line: Dates) -> Text {
+  span = line.span
+  if line.kind == :booked {
+    "booked {date(start, span.from)} departs {date(start, span.end())}\n"
+  } else {
+    "{line.kind.name} {nights_text(start, span.from, span.end())}\n"
+  }
+}
+
+fn free_text(start: Start, season: Span, lines: [Dates]) -> Text {
+  var text = "", count = 0
+  for night in season.from..=season.end() {
+    kinds = lines.filter(line => line.span.has(night)).map(line => line.kind)
+    if season.has(night)
+        and kinds.has(:open)
+        and not kinds.has(:closed)
+        and not kinds.has(:booked) {
+      count += 1
+    } else if count > 0 {
+      noun = if count == 1 { "night" } else { "nights" }
+      text.add("  free {nights_text(start, night - count, night)} ({count} {noun})\n")
+      count = 0
+    }
+  }
+
+  if text.is_empty() { "  no free nights\n" } else { text }
+}
+
+// Returns a calendar's text, and what unpacking it should print.
+pub fn calendar_and_report(start: Start, season: Span, sites: Sites) -> (Text, Text) {
+  heading = "season {nights_text(start, season.from, season.end())}\n"
+  var calendar = copy heading, report = copy heading
+  for number, drawn in sites {
+    lines = acceptable(drawn, season)
+    calendar.add("site {number}\n")
+    for line in lines { calendar.add(line_text(start, line)) }
+    report.add("\nsite {number}\n{free_text(start, season, lines)}")
+  }
+
+  (calendar, report)
+}
