@@ -1,6 +1,6 @@
 // Which sites are free on which nights, as one bit per site per night.
 import ./bits
-import ./calendar { Calendar, Site, SiteCount }
+import ./calendar { Calendar, Site, SiteCount, max_sites }
 import ./nights { Night, Nights }
 
 // The bitmap has the first site's nights in order, then the second's, and so on, with no gaps. A
@@ -78,13 +78,17 @@ pub fn Availability.free_runs(self, site: Size) -> List<Nights> {
 // Where one site's nights are in the bitmap.
 data Row { start: Size, season: Nights }
 
-fn row_of(season: Nights, site: Size) -> Row { Row { start: site * season.count(), season } }
+fn row_of(season: Nights, site: Size) -> Row {
+  require site < max_sites
+
+  Row { start: site * season.count(), season }
+}
 
 fn Row.end(self) -> Int { @start + @season.count() }
 
 fn Row.bit_of(self, night: Night) -> Int { @start + night - @season.first }
 
-fn Row.night_of(self, bit: Int) -> Int { @season.first + bit - @start }
+fn Row.night_of(self, bit: Size) -> Int { @season.first + bit - @start }
 
 // Writes a site's nights into a row that's blank.
 fn Row.write(self, edit bitmap: [u8], site: Site) {

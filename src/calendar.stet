@@ -3,7 +3,7 @@ import unicode
 import ./entries { Line }
 import ./nights { Night, Nights, Stay, date_of }
 
-const max_sites = 0xffff_ffff  // This is the most that a packed file's header can hold.
+pub const max_sites = 0xffff_ffff  // This is the most that a packed file's header can hold.
 
 pub type SiteCount = Int where 1 <= it <= max_sites
 

@@ -1,4 +1,6 @@
 // The command line: reads the files, calls the codec, and reports what went wrong.
+must not panic
+
 import cli
 import io
 import system
