@@ -1,0 +1,77 @@
+#!/bin/sh
+# Runs the built program, $PROGRAM, on real files in an empty folder.
+set -eu
+
+# Runs the program, saves what it prints in the files out and err, and checks its exit code.
+expect_exit() {
+  expected=$1
+  shift
+  code=0
+  "$PROGRAM" "$@" > out 2> err || code=$?
+  [ "$code" = "$expected" ] || { echo "$*: expected $expected, but got $code: $(cat err)"; exit 1; }
+}
+
+cat > calendar <<END
+season 2027-12-30 through 2028-03-01
+site A
+  open 2027-12-30 through 2028-03-01
+  booked 2028-01-01 departs 2028-02-29
+site B
+END
+cat > report <<END
+season 2027-12-30 through 2028-03-01
+
+site A
+  free 2027-12-30 through 2027-12-31 (2 nights)
+  free 2028-02-29 through 2028-03-01 (2 nights)
+
+site B
+  no free nights
+END
+expect_exit 0 pack calendar --out packed
+expect_exit 0 unpack packed --sites calendar
+diff report out
+
+printf 'site B\nsite A\n' > reordered
+expect_exit 4 unpack packed --sites reordered
+diff /dev/null out
+
+head -c 55 packed > cut
+expect_exit 3 unpack cut --sites calendar
+diff /dev/null out
+
+# The calendar is safe even under another name.
+cp calendar original
+ln -s calendar symbolic
+ln calendar hard
+expect_exit 2 pack calendar --out symbolic
+expect_exit 2 pack calendar --out hard
+cmp calendar original
+
+# The longest season has every date there is, and the stays here span a century's missing leap day.
+awk 'BEGIN {
+  print "season 0000-01-01 through 9999-12-31"
+  for (site = 0; site < 100; site++) {
+    print "site " site "\nopen 0000-01-01 through 9999-12-31\nbooked 2100-02-28 departs 2100-03-01"
+  }
+}' > long
+expect_exit 0 pack long --out packed
+[ "$(wc -c < packed)" -eq $((53 + (100 * 3652425 + 7) / 8)) ]
+expect_exit 0 unpack packed --sites long
+[ "$(grep -c '^  free 0000-01-01 through 2100-02-27 (' out)" -eq 100 ]
+[ "$(grep -c '^  free 2100-03-01 through 9999-12-31 (' out)" -eq 100 ]
+
+# 10,000 sites each have a stay from the 10th to the 20th of every month, listed latest first.
+awk 'BEGIN {
+  print "season 2028-01-01 through 2028-12-31"
+  for (site = 0; site < 10000; site++) {
+    print "site " site "\nopen 2028-01-01 through 2028-12-31"
+    for (month = 12; month > 0; month--) {
+      printf "booked 2028-%02d-10 departs 2028-%02d-20\n", month, month
+    }
+  }
+}' > wide
+expect_exit 0 pack wide --out packed
+expect_exit 0 unpack packed --sites wide
+[ "$(grep -c '^  free ' out)" -eq 130000 ]
+[ "$(grep -c '^  free 2028-02-20 through 2028-03-09 (19 nights)$' out)" -eq 10000 ]
