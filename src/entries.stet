@@ -79,10 +79,11 @@ fn parse_line(bytes: [u8]) -> Entry? {
   // An editor may show this as the end of a line, and then a comment could hide a booking.
   if text.has('\r') { fail Problem.stray_carriage_return }
 
-  // A name may have a # in it, as "Cabin #3" does, so only other lines can end with a comment.
   words = unicode.words(text)
-  if words is ["site", ..] { return :site(parse_name(words[1..])) }
+  first_word = try words.first()
+  if first_word == "site" { return :site(parse_name(words[1..])) }
 
+  // A name may have a # in it, as "Cabin #3" does, so only other lines can end with a comment.
   parts = unicode.words(text.cut('#').0)
   keyword = try parts.first()
   match keyword {
@@ -90,7 +91,7 @@ fn parse_line(bytes: [u8]) -> Entry? {
     "open" => :open(parse_nights(keyword, parts[1..]))
     "closed" => :closed(parse_nights(keyword, parts[1..]))
     "booked" => :booked(parse_stay(parts[1..]))
-    else => fail Problem.unknown_keyword(keyword)
+    else => fail Problem.unknown_keyword(first_word)
   }
 }
 

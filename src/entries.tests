@@ -48,6 +48,7 @@ test "a stay and a run of nights can't be written in each other's way" {
 test "a line that isn't understood is never skipped" {
   expect problem_with("boked 2027-07-01 departs 2027-07-03")
     == "expected season, site, open, closed or booked, but found \"boked\""
+  expect parse_line("site#3") fails :unknown_keyword("site#3")
   expect parse_line("open 2027-07-01 2027-07-03") fails :not_nights(_)
   expect parse_line("# July\rbooked 2027-07-01 departs 2027-07-03") fails :stray_carriage_return
   expect parse_line("site A\u{1b}[2J") fails :unprintable_name
