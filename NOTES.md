@@ -24,3 +24,22 @@ The spec leaves these open. Each says what the program does for now.
 5. A damaged file or a bad date gets a message, and never a crash or a guess.
 6. A pack that fails or is cut short leaves the earlier file as it was, and a pack never writes
    over the calendar that it reads.
+
+## Other rules that a user would notice
+- Dates may run over the season's edge, and only the nights inside it are packed. A line with no
+  night in the season is refused, since it likely has the wrong year.
+- Two stays at one site can't share a night, even one that's outside the season. Open and closed
+  dates may overlap freely.
+- A stay lasts at least one night.
+- A calendar or an index needs at least one site. The `season` line may be anywhere.
+- Two sites can't have names that differ only in case. A name can't have control characters.
+- The spacing in a name, and whether an accent was typed as one character or two, don't change the
+  layout.
+- In an index, every line has to be readable, so that a mistyped `site` line isn't skipped. But its
+  dates aren't checked against the season or each other.
+- Only the first mistake that's found is reported.
+- Lines may end in LF or CR LF, and the file may begin with a byte order mark. A CR by itself is
+  refused.
+- `pack` replaces an existing output file without asking.
+- A file that's both damaged and for another layout is reported as damaged. A refused file prints
+  no nights at all.
