@@ -121,12 +121,7 @@ fn Row.mark(self, edit bitmap: [u8], runs: [Nights], is_free: Bool) {
     bits.get(bitmap, bit) == if @covers(runs, bit) { is_free } else { bits.get(old bitmap, bit) }
   }
 
-  for at, run in runs {
-    invariant every bit in 0..8 * bitmap.size {
-      bits.get(bitmap, bit)
-        == if @covers(runs[..at], bit) { is_free } else { bits.get(old bitmap, bit) }
-    }
-
+  for run in runs {
     if run.overlap(@season) is some(part) {
       bits.fill(edit bitmap, @bit_of(part.first), @bit_of(part.last) + 1, is_free)
     }

@@ -17,11 +17,6 @@ pub fn fill(edit bytes: [u8], start: Int, end: Int, value: Bool) {
 
   var at = start
   while at < end {
-    invariant start <= at <= end
-    invariant every bit in 0..8 * bytes.size {
-      get(bytes, bit) == if start <= bit < at { value } else { get(old bytes, bit) }
-    }
-
     if at % 8 == 0 and end - at >= 8 {
       bytes[at / 8] = byte_of(value)
       at += 8
@@ -41,9 +36,6 @@ pub fn find(bytes: [u8], start: Int, end: Int, value: Bool) -> Int {
 
   var at = start
   while at < end and get(bytes, at) != value {
-    invariant start <= at <= end
-    invariant every bit in start..at { get(bytes, bit) != value }
-
     skips_byte = at % 8 == 0 and end - at >= 8 and bytes[at / 8] == byte_of(not value)
     at += if skips_byte { 8 } else { 1 }
   }

@@ -56,6 +56,8 @@ pub fn find_double_booking(stays: [Stay]) -> Night? {
   in_order = stays.sorted_by(stay => stay.arrival)
   for at, stay in in_order {
     invariant every night: Int { parties_on(in_order[..at], night) <= 1 }
+
+    // The latest party to arrive is the last to leave, so only neighbors need comparing.
     invariant every night: Int {
       if at > 0 and night >= in_order[at - 1].departure { parties_on(in_order[..at], night) == 0 }
     }

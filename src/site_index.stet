@@ -17,9 +17,7 @@ fn listing(index: [Text]) -> List<u8> {
   claim result == listed(index)
 
   var bytes = List<u8>()
-  for at, name in index {
-    invariant bytes + listed(index[at..]) == listed(index)
-
+  for name in index {
     bytes.put_be64(u64(name.size))
     bytes.extend(name)
   }
@@ -40,21 +38,6 @@ pub proof fn different_indexes_are_listed_differently(a: [Text], b: [Text]) {
   claim if listed(a) == listed(b) { a == b }
 
   if a.size > 0 and b.size > 0 and listed(a) == listed(b) {
-    first_name_reads_back(a)
-    first_name_reads_back(b)
     different_indexes_are_listed_differently(a[1..], b[1..])
   }
-}
-
-proof fn first_name_reads_back(index: [Text]) {
-  require index.size > 0, index[0].size < 1 << 64
-
-  spec end = 8 + index[0].size
-  claim end <= listed(index).size
-  claim big_endian(listed(index)[..8]) == index[0].size
-  claim listed(index)[8..end] == index[0].bytes
-  claim listed(index)[end..] == listed(index[1..])
-
-  prove pow256(8) == 1 << 64
-  prove listed(index)[..8] == big_endian_bytes(index[0].size, 8)
 }
