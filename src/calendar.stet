@@ -2,6 +2,7 @@
 import unicode
 import ./entries { Line }
 import ./nights { Night, Nights, Stay, date_of }
+import ./written
 
 pub const max_sites = 0xffff_ffff  // This is the most that a packed file's header can hold.
 
@@ -43,13 +44,21 @@ Mistake is Shown {
   }
 }
 
-pub fn read(file: [u8]) -> Calendar {
-  lines = entries.read_lines(file)
+pub fn read(file: [u8]) -> Calendar { assemble(entries.read_lines(file)) }
+
+fn assemble(lines: [Line]) -> Calendar {
+  claim if succeeds { written.seasons(lines) == [result.season] }
+
+  // Each line of dates reaches the site above it, and no other.
+  claim if succeeds { are_sites_of(result.sites, lines) }
+
   season = find_season(lines)
   check_site_names(lines)
 
   var sites = List<Site>()
-  for line in lines {
+  for at, line in lines {
+    invariant are_sites_of(sites, lines[..at])
+
     match line.entry {
       :season(_) => {}
       :site(name) => sites.push(Site { name })
@@ -75,6 +84,16 @@ pub fn read(file: [u8]) -> Calendar {
   Calendar { season, sites }
 }
 
+// Whether there's a site for each site line, with just the dates that are written under it.
+pub spec fn are_sites_of(sites: [Site], lines: [Line]) -> Bool {
+  sites.map(site => site.name) == written.names(lines) and every at, site in sites {
+    said = written.under(lines, at)
+    site.open == written.open(said)
+      and site.closed == written.closed(said)
+      and site.stays == written.stays(said)
+  }
+}
+
 // Returns the site index: the sites' names, in order.
 pub fn Calendar.index(self) -> List<Text> { @sites.map(site => site.name) }
 
@@ -94,10 +113,14 @@ fn site_above(edit sites: List<Site>, line: Line) -> edit Site fails Mistake {
 }
 
 fn find_season(lines: [Line]) -> Nights {
+  claim succeeds == (written.seasons(lines).size == 1)
+  claim if succeeds { written.seasons(lines) == [result] }
+
   seasons = lines.filter_map(line => {
     if line.entry is :season(season) { (line.number, season) } else { none }
   })
 
+  prove seasons.map(found => found.1) == written.seasons(lines)
   match seasons {
     [] => fail Mistake.no_season
     [(_, season)] => season
