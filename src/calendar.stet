@@ -47,6 +47,18 @@ Mistake is Shown {
 pub fn read(file: [u8]) -> Calendar { assemble(entries.read_lines(file)) }
 
 fn assemble(lines: [Line]) -> Calendar {
+  proved require entries.are_in_order(lines)
+  claim succeeds == written.is_calendar(lines)
+
+  // However the lines are arranged, two parties never get one site for the same night.
+  claim if succeeds {
+    every later in 0..lines.size {
+      every earlier in 0..later { not written.clash(lines, earlier, later) }
+    }
+  } by {
+    written.sound_dates_have_no_clash(lines)
+  }
+
   claim if succeeds { written.seasons(lines) == [result.season] }
 
   // Each line of dates reaches the site above it, and no other.
@@ -58,6 +70,9 @@ fn assemble(lines: [Line]) -> Calendar {
   var sites = List<Site>()
   for at, line in lines {
     invariant are_sites_of(sites, lines[..at])
+    invariant every done in 0..at {
+      written.is_in_place(lines[done].entry, written.site_count(lines[..done]), season)
+    }
 
     match line.entry {
       :season(_) => {}
@@ -130,8 +145,24 @@ fn find_season(lines: [Line]) -> Nights {
 
 // Checks that no two sites have names that a person would take for the same.
 fn check_site_names(lines: [Line]) {
+  proved require entries.are_in_order(lines)
+  claim fails == written.repeats_a_name(lines)
+
   var first_lines = Map<Text, Int>()
-  for line in lines {
+  for at, line in lines {
+    invariant not written.repeats_a_name(lines[..at])
+    invariant every done in 0..at {
+      if lines[done].entry is :site(name) { first_lines.has(unicode.name_key(name)) }
+    }
+
+    invariant every key, number in first_lines {
+      any done in 0..at {
+        lines[done].number == number
+          and lines[done].entry is :site(name)
+          and unicode.name_key(name) == key
+      }
+    }
+
     :site(name) = line.entry else continue
     earlier = first_lines.get_or_insert(unicode.name_key(name), line.number)
     if earlier != line.number { fail Mistake.repeated_site(line.number, earlier) }

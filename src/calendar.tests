@@ -66,6 +66,20 @@ test "one party can arrive on the day that another leaves, but no earlier" {
     == "site A is booked twice on the night of 2027-07-04"
 }
 
+test "a double booking is refused at any site, with lines between, and outside the season" {
+  text = """
+    site A
+    site B
+      booked 2027-06-20 departs 2027-07-02
+    {july}
+      open 2027-07-01 through 2027-07-31
+      booked 2027-07-10 departs 2027-07-12
+      booked 2027-06-30 departs 2027-07-03
+    site C
+    """
+  expect mistake_in(text) == "site B is booked twice on the night of 2027-06-30"
+}
+
 test "two sites can be booked for the same night" {
   booking = "booked 2027-07-04 departs 2027-07-06\n"
   expect mistake_in("{july}site A\n{booking}site B\n{booking}") == "nothing"

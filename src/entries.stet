@@ -61,15 +61,25 @@ BadLine is Shown {
 
 // Returns the lines that say something, or fails at the first that can't be read.
 pub fn read_lines(file: [u8]) -> List<Line> {
+  claim if succeeds { are_in_order(result) }
+
   contents = file.strip_prefix(byte_order_mark) else file
   var lines = List<Line>()
   for at, bytes in contents.lines() {
+    invariant are_in_order(lines) and every line in lines { line.number <= at }
+
     number = at + 1
     found = parse_line(bytes) catch problem { fail BadLine { number, problem } }
     if found is some(entry) { lines.push(Line { number, entry }) }
   }
 
   lines
+}
+
+pub spec fn are_in_order(lines: [Line]) -> Bool {
+  every later in 0..lines.size {
+    every earlier in 0..later { lines[earlier].number < lines[later].number }
+  }
 }
 
 // Returns none for a blank line or a comment.

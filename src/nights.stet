@@ -68,7 +68,7 @@ pub fn find_double_booking(stays: [Stay]) -> Night? {
   none
 }
 
-spec fn parties_on(stays: [Stay], night: Int) -> Int {
+pub spec fn parties_on(stays: [Stay], night: Int) -> Int {
   stays.count(stay => stay.arrival <= night < stay.departure)
 }
 

@@ -1,6 +1,9 @@
 // What a calendar's lines say, as a person would read them. Only claims use this.
+part proofs/written
+
+import unicode
 import ./entries { Entry, Line }
-import ./nights { Nights, Stay }
+import ./nights { Nights, Stay, parties_on }
 
 pub spec fn seasons(lines: [Line]) -> [Nights] {
   lines.flat_map(line => if line.entry is :season(season) { [season] } else { [] })
@@ -10,7 +13,9 @@ pub spec fn seasons(lines: [Line]) -> [Nights] {
 pub spec fn names(lines: [Line]) -> [Text] {
   claim result.size == site_count(lines)
 
-  lines.flat_map(line => if line.entry is :site(name) { [name] } else { [] })
+  last = lines.last() else return []
+  earlier = names(lines[..lines.size - 1])
+  if last.entry is :site(name) { earlier + [name] } else { earlier }
 }
 
 pub spec fn site_count(lines: [Line]) -> Int { lines.count(line => line.entry is :site(_)) }
@@ -34,4 +39,54 @@ pub spec fn closed(said: [Entry]) -> [Nights] {
 
 pub spec fn stays(said: [Entry]) -> [Stay] {
   said.flat_map(entry => if entry is :booked(stay) { [stay] } else { [] })
+}
+
+// Whether the lines make a calendar, by the rules in NOTES.md.
+pub spec fn is_calendar(lines: [Line]) -> Bool { is_index(lines) and has_sound_dates(lines) }
+
+pub spec fn has_sound_dates(lines: [Line]) -> Bool {
+  [season] = seasons(lines) else return false
+  all_in_place = every at in 0..lines.size {
+    is_in_place(lines[at].entry, site_count(lines[..at]), season)
+  }
+
+  all_in_place and every site in 0..site_count(lines) {
+    every night: Int { parties_on(stays(under(lines, site)), night) <= 1 }
+  }
+}
+
+pub spec fn is_index(lines: [Line]) -> Bool {
+  1 <= site_count(lines) <= 0xffff_ffff and not repeats_a_name(lines)
+}
+
+// Whether two sites have names that differ only in case, if at all.
+pub spec fn repeats_a_name(lines: [Line]) -> Bool {
+  any later in 0..lines.size {
+    any earlier in 0..later {
+      lines[earlier].entry is :site(one)
+        and lines[later].entry is :site(other)
+        and unicode.name_key(one) == unicode.name_key(other)
+    }
+  }
+}
+
+// Dates need a site above them, and a night in the season.
+pub spec fn is_in_place(entry: Entry, sites_above: Int, season: Nights) -> Bool {
+  match entry {
+    :season(_) | :site(_) => true
+    :open(run) | :closed(run) =>
+      sites_above > 0 and run.first <= season.last and season.first <= run.last
+    :booked(stay) =>
+      sites_above > 0 and stay.arrival <= season.last and season.first < stay.departure
+  }
+}
+
+// Whether two lines book the same night, with no site line between them.
+pub spec fn clash(lines: [Line], earlier: Int, later: Int) -> Bool {
+  0 <= earlier < later < lines.size
+    and lines[earlier].entry is :booked(one)
+    and lines[later].entry is :booked(other)
+    and site_count(lines[earlier..later]) == 0
+    and one.arrival < other.departure
+    and other.arrival < one.departure
 }

@@ -1,0 +1,46 @@
+// Lemmas that tie a line's position in the text to what's under each site.
+part of written
+
+pub proof fn sound_dates_have_no_clash(lines: [Line]) {
+  claim if has_sound_dates(lines) {
+    every later in 0..lines.size {
+      every earlier in 0..later { not clash(lines, earlier, later) }
+    }
+  }
+
+  prove every later in 0..lines.size {
+    every earlier in 0..later {
+      if clash(lines, earlier, later) { not has_sound_dates(lines) }
+    }
+  } by {
+    clash_is_refused(lines, earlier, later)
+  }
+}
+
+proof fn clash_is_refused(lines: [Line], earlier: Int, later: Int) {
+  require clash(lines, earlier, later)
+  claim not has_sound_dates(lines)
+
+  if lines[earlier].entry is :booked(one) and lines[later].entry is :booked(other) {
+    night = max(one.arrival, other.arrival)
+    site = site_count(lines[..earlier]) - 1
+    prove site_count(lines[..later]) == site + 1
+    prove site < site_count(lines)
+    prove under(lines[..earlier + 1], site)
+      == under(lines[..earlier], site) + [lines[earlier].entry]
+    prove under(lines[..later + 1], site) == under(lines[..later], site) + [lines[later].entry]
+    parties_only_grow(lines[..later], earlier + 1, site, night)
+    parties_only_grow(lines, later + 1, site, night)
+    prove parties_on(stays(under(lines, site)), night) >= 2
+  }
+}
+
+proof fn parties_only_grow(lines: [Line], size: Int, site: Int, night: Int) {
+  require 0 <= size <= lines.size
+  claim parties_on(stays(under(lines[..size], site)), night)
+    <= parties_on(stays(under(lines, site)), night)
+
+  if size < lines.size {
+    parties_only_grow(lines[..lines.size - 1], size, site, night)
+  }
+}
