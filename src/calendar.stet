@@ -46,6 +46,11 @@ Mistake is Shown {
 
 pub fn read(file: [u8]) -> Calendar { assemble(entries.read_lines(file)) }
 
+// Whatever `pack` takes as a calendar, `unpack` takes as an index, with the same sites in order.
+pub proof fn both_commands_read_the_same_index(file: [u8]) {
+  claim if read(file) returns source { read_index(file) == source.index() }
+}
+
 fn assemble(lines: [Line]) -> Calendar {
   proved require entries.are_in_order(lines)
   claim succeeds == written.is_calendar(lines)
@@ -113,8 +118,13 @@ pub spec fn are_sites_of(sites: [Site], lines: [Line]) -> Bool {
 pub fn Calendar.index(self) -> List<Text> { @sites.map(site => site.name) }
 
 // Reads just the site index, from a calendar or from a file that only has site lines.
-pub fn read_index(file: [u8]) -> List<Text> {
-  lines = entries.read_lines(file)
+pub fn read_index(file: [u8]) -> List<Text> { list_sites(entries.read_lines(file)) }
+
+fn list_sites(lines: [Line]) -> List<Text> {
+  proved require entries.are_in_order(lines)
+  claim succeeds == written.is_index(lines)
+  claim if succeeds { result == written.names(lines) }
+
   check_site_names(lines)
   index: List<Text> = lines.filter_map(line => if line.entry is :site(name) { name } else { none })
   check_site_count(index.size)
