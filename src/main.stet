@@ -62,7 +62,7 @@ fn unpack(source: cli.File, sites: cli.File) {
     }
   }
 
-  io.with_stdout(add => report.write(free, index, add))
+  report.print(free, index)
 }
 
 fn run(command: Command) {

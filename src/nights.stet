@@ -34,9 +34,17 @@ pub fn Nights.overlap(self, other: Nights) -> Nights? {
 
 Nights is Shown {
   fn text(self) -> Text {
+    claim result == text_of(self)
+
     if @first == @last { return "{date_of(@first)}" }
     "{date_of(@first)} through {date_of(@last)}"
   }
+}
+
+pub spec fn text_of(run: Nights) -> [u8] {
+  first = time.date_text(time.date_of_epoch_day(run.first))
+  last = time.date_text(time.date_of_epoch_day(run.last))
+  if run.first == run.last { first } else { first + " through " + last }
 }
 
 // Returns the nights that the party sleeps at the site.

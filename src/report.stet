@@ -1,17 +1,63 @@
-// Writes out availability as date ranges that a person can read.
+// Prints availability as date ranges that a person can read.
+import io
 import ./availability { Availability }
+import ./nights { Nights }
 
-// Passes the report to `add` a line at a time, since it can be far larger than the bitmap.
-pub fn write<E>(free: Availability, index: [Text], add: fn([u8]) fails E) {
+pub fn print(free: Availability, index: [Text]) fails io.Error {
+  require free.site_count == index.size
+  claim if succeeds { io.printed() == text_of(free, index) }
+
+  io.with_stdout(add => add("season {free.season}\n"))
+  print_sections(free, index)
+}
+
+// Prints a site at a time, since the whole report can be far larger than the bitmap. The loop has a
+// `with_stdout` to itself, which lets the prover follow it.
+fn print_sections(free: Availability, index: [Text]) fails io.Error {
+  require free.site_count == index.size
+  claim if succeeds { io.printed() == sections_of(free, index) }
+
+  io.with_stdout(add => for site, name in index { add(section(name, free.free_runs(site))) })
+}
+
+fn section(name: Str, runs: [Nights]) -> Text {
+  claim result == section_of(name, runs)
+
+  var text = "\nsite {name}\n"
+  if runs.is_empty() { text.add("  no free nights\n") }
+  for run in runs {
+    text.add("  free {run} ({run.count().with_noun("night", "nights")})\n")
+  }
+
+  text
+}
+
+// The whole report, byte for byte.
+pub spec fn text_of(free: Availability, index: [Text]) -> [u8] {
   require free.site_count == index.size
 
-  add("season {free.season}\n")
-  for site, name in index {
-    add("\nsite {name}\n")
-    runs = free.free_runs(site)
-    if runs.is_empty() { add("  no free nights\n") }
-    for run in runs {
-      add("  free {run} ({run.count().with_noun("night", "nights")})\n")
-    }
+  "season ".bytes + nights.text_of(free.season) + "\n" + sections_of(free, index)
+}
+
+// Each name is followed by the free nights of the site in the same position, and no other's.
+spec fn sections_of(free: Availability, index: [Text]) -> [u8] {
+  require free.site_count == index.size
+
+  range_list(0, index.size).flat_map(site => section_of(index[site], free.free_runs(site)))
+}
+
+spec fn section_of(name: Str, runs: [Nights]) -> [u8] {
+  ranges = if runs.size == 0 {
+    "  no free nights\n".bytes
+  } else {
+    runs.flat_map(run => line_of(run))
   }
+
+  "\nsite ".bytes + name.bytes + "\n" + ranges
+}
+
+spec fn line_of(run: Nights) -> [u8] {
+  count = decimal_with_commas(run.last - run.first + 1)
+  noun = if run.first == run.last { "night" } else { "nights" }
+  "  free ".bytes + nights.text_of(run) + " (" + count + " " + noun + ")\n"
 }
