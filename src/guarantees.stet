@@ -1,46 +1,95 @@
-// What staff can rely on, from a calendar that has been read to the ranges that are unpacked. This
-// takes the same steps as the two commands, so that claims can span both. Nothing calls it.
-import ./availability { is_free_in_calendar }
+// What staff can rely on, from a calendar's lines to the ranges that are unpacked. These are about
+// the very functions that the commands call.
+import ./availability { Availability }
 import ./calendar { Calendar }
-import ./nights { Nights }
-import ./packed_file
+import ./convert { pack, unpack }
+import ./entries { Line, read_lines }
+import ./nights { Nights, Stay }
 import ./site_index { digest_of }
+import ./written
 
-// Packs the calendar, unpacks it against an index, and returns one site's free nights.
-pub fn round_trip(source: Calendar, index: [Text], site: Size) -> List<Nights> {
-  require site < source.sites.size
+pub proof fn a_file_unpacks_against_its_own_calendar(text: [u8]) {
+  claim if pack(text) returns file { unpack(file, text) succeeds }
+}
 
-  // The file unpacks against its own index, and against none that has another fingerprint.
-  claim if index == source.index() { succeeds }
-  claim if digest_of(index) != digest_of(source.index()) { fails }
-
-  // Every night's availability is preserved.
-  claim if succeeds {
-    every night: Int {
-      result.any(run => run.has(night))
-        == (source.season.has(night) and is_free_in_calendar(source.sites[site], night))
-    }
+// The index may have other dates, or none. Only its names and their order count.
+pub proof fn a_file_unpacks_exactly_if_the_layout_is_the_same(text: [u8], index_text: [u8]) {
+  claim if pack(text) returns file
+      and read_lines(text) returns then
+      and read_lines(index_text) returns now {
+    (if written.is_index(now) and written.names(now) == written.names(then) {
+      unpack(file, index_text) succeeds
+    })
+      and (if digest_of(written.names(now)) != digest_of(written.names(then)) {
+        unpack(file, index_text) fails
+      })
   }
+}
 
-  // Nobody is offered a night that somebody else has, whatever the rule for free nights says.
-  claim if succeeds {
-    every run in result {
-      every stay in source.sites[site].stays {
-        run.last < stay.arrival or stay.departure <= run.first
+// Whatever index it's unpacked against, the file gives the calendar's season and its sites' nights.
+pub proof fn every_night_is_preserved(text: [u8], index_text: [u8], site: Size) {
+  claim if read_lines(text) returns lines
+      and pack(text) returns file
+      and unpack(file, index_text) returns unpacked {
+    written.seasons(lines) == [unpacked.free.season]
+      and digest_of(unpacked.index) == digest_of(written.names(lines))
+      and unpacked.index.size == written.site_count(lines)
+      and if site < unpacked.index.size {
+        are_free_nights(unpacked.free.free_runs(site), unpacked.free.season, lines, site)
       }
+  }
+}
+
+// Nobody is offered a night that a line books, whatever the rule for free nights says.
+pub proof fn no_booked_night_is_offered(text: [u8], index_text: [u8], at: Size) {
+  claim if read_lines(text) returns lines
+      and lines.get(at)?.entry is some(:booked(stay))
+      and pack(text) returns file
+      and unpack(file, index_text) returns unpacked {
+    site_above = written.site_count(lines[..at]) - 1
+    0 <= site_above < unpacked.index.size and every run in unpacked.free.free_runs(site_above) {
+      run.last < stay.arrival or stay.departure <= run.first
     }
   }
 
-  packed = packed_file.encode(availability.of(source), source.index())
-  runs = packed_file.decode(packed, index).free_runs(site)
+  if read_lines(text) returns lines
+      and at < lines.size
+      and lines[at].entry is :booked(stay)
+      and pack(text) returns file
+      and unpack(file, index_text) returns unpacked {
+    site = written.site_count(lines[..at]) - 1
+    prove written.is_in_place(:booked(stay), site + 1, unpacked.free.season)
+    prove 0 <= site < written.site_count(lines)
+    every_night_is_preserved(text, index_text, site)
+    free_nights_miss_stay(unpacked.free.free_runs(site), unpacked.free.season, lines, at, stay)
+  }
+}
 
-  // If a run met a stay, they would share the night on which the later one begins.
+// Whether the runs have just the nights of the season on which the lines leave that site free.
+spec fn are_free_nights(runs: [Nights], season: Nights, lines: [Line], site: Int) -> Bool {
+  every night: Int {
+    runs.any(run => run.has(night)) == (season.has(night) and written.is_free(lines, site, night))
+  }
+}
+
+proof fn free_nights_miss_stay(
+  runs: [Nights],
+  season: Nights,
+  lines: [Line],
+  at: Size,
+  stay: Stay,
+) {
+  require at < lines.size, lines[at].entry == :booked(stay)
+  require are_free_nights(runs, season, lines, written.site_count(lines[..at]) - 1)
+
+  claim every run in runs { run.last < stay.arrival or stay.departure <= run.first }
+
+  site = written.site_count(lines[..at]) - 1
+  written.stay_is_under_its_site(lines, at, stay)
+
+  // If a run met the stay, they would share the night on which the later one begins.
   prove every run in runs {
-    every stay in source.sites[site].stays {
-      spec night = max(run.first, stay.arrival)
-      if run.has(night) { is_free_in_calendar(source.sites[site], night) }
-    }
+    night = max(run.first, stay.arrival)
+    if run.has(night) { written.is_free(lines, site, night) }
   }
-
-  runs
 }

@@ -4,8 +4,9 @@ must not panic
 import cli
 import io
 import system
-import ./availability
 import ./calendar
+import ./convert
+import ./entries
 import ./packed_file
 import ./report
 
@@ -46,23 +47,23 @@ fn pack(source: cli.File, out: cli.File) {
   }
 
   text = io.read(source.path())
-  season = calendar.read(text) catch e { fail refusal(:bad_calendar, source, "{e}") }
-  packed = packed_file.encode(availability.of(season), season.index())
+  packed = convert.pack(text) catch e { fail refusal(:bad_calendar, source, "{e}") }
   io.save_or_print(out.path(), add => add(packed))
 }
 
 fn unpack(source: cli.File, sites: cli.File) {
   packed = io.read(source.path())
   text = io.read(sites.path())
-  index = calendar.read_index(text) catch e { fail refusal(:bad_calendar, sites, "{e}") }
-  free = packed_file.decode(packed, index) catch e {
+  unpacked = convert.unpack(packed, text) catch e {
     fail match e {
+      entries.BadLine(line) => refusal(:bad_calendar, sites, "{line}")
+      calendar.Mistake(mistake) => refusal(:bad_calendar, sites, "{mistake}")
       packed_file.Unreadable(damage) => refusal(:damaged_file, source, "{damage}")
       packed_file.OtherLayout(layout) => refusal(:other_layout, source, "{layout}")
     }
   }
 
-  report.print(free, index)
+  report.print(unpacked.free, unpacked.index)
 }
 
 fn run(command: Command) {

@@ -90,3 +90,11 @@ pub spec fn clash(lines: [Line], earlier: Int, later: Int) -> Bool {
     and one.arrival < other.departure
     and other.arrival < one.departure
 }
+
+// Whether the site is open on that night, and isn't closed or booked.
+pub spec fn is_free(lines: [Line], site: Int, night: Int) -> Bool {
+  said = under(lines, site)
+  open(said).any(run => run.first <= night <= run.last)
+    and not closed(said).any(run => run.first <= night <= run.last)
+    and not stays(said).any(stay => stay.arrival <= night < stay.departure)
+}

@@ -44,3 +44,11 @@ proof fn parties_only_grow(lines: [Line], size: Int, site: Int, night: Int) {
     parties_only_grow(lines[..lines.size - 1], size, site, night)
   }
 }
+
+pub proof fn stay_is_under_its_site(lines: [Line], at: Size, stay: Stay) {
+  require at < lines.size, lines[at].entry == :booked(stay)
+
+  claim stays(under(lines, site_count(lines[..at]) - 1)).has(stay)
+
+  if at < lines.size - 1 { stay_is_under_its_site(lines[..lines.size - 1], at, stay) }
+}
