@@ -1,7 +1,5 @@
-// What staff can rely on, from a calendar's lines to the ranges that are unpacked. These are about
-// the very functions that the commands call.
-import ./availability { Availability }
-import ./calendar { Calendar }
+// What staff can rely on, from a calendar's lines to the ranges that are unpacked. The claims in
+// main.stet say that the commands save and print just what `pack` and `unpack` return here.
 import ./convert { pack, unpack }
 import ./entries { Line, read_lines }
 import ./nights { Nights, Stay }
@@ -13,16 +11,22 @@ pub proof fn a_file_unpacks_against_its_own_calendar(text: [u8]) {
 }
 
 // The index may have other dates, or none. Only its names and their order count.
-pub proof fn a_file_unpacks_exactly_if_the_layout_is_the_same(text: [u8], index_text: [u8]) {
+pub proof fn a_file_unpacks_against_the_same_layout(text: [u8], index_text: [u8]) {
   claim if pack(text) returns file
-      and read_lines(text) returns then
-      and read_lines(index_text) returns now {
-    (if written.is_index(now) and written.names(now) == written.names(then) {
-      unpack(file, index_text) succeeds
-    })
-      and (if digest_of(written.names(now)) != digest_of(written.names(then)) {
-        unpack(file, index_text) fails
-      })
+      and read_lines(text) returns lines
+      and read_lines(index_text) returns index_lines
+      and written.is_index(index_lines)
+      and written.names(index_lines) == written.names(lines) {
+    unpack(file, index_text) succeeds
+  }
+}
+
+pub proof fn a_file_is_refused_for_another_layout(text: [u8], index_text: [u8]) {
+  claim if pack(text) returns file
+      and read_lines(text) returns lines
+      and read_lines(index_text) returns index_lines
+      and digest_of(written.names(index_lines)) != digest_of(written.names(lines)) {
+    unpack(file, index_text) fails
   }
 }
 

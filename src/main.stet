@@ -41,6 +41,24 @@ fn refusal(trouble: Trouble, file: cli.File, reason: Str) -> Refusal {
 }
 
 fn pack(source: cli.File, out: cli.File) {
+  claim never uses files except [files.read, save]
+
+  // It saves nothing but the packing of the calendar that it read, and never over that calendar.
+  claim before save(to, packed) {
+    to == out.path()
+      and io.is_same_file(source.path(), out.path()) returned false
+      and any io.read(from, _) returned text {
+        from == source.path() and convert.pack(text) == packed
+      }
+  }
+
+  claim if succeeds { save returned _ }
+
+  // A good calendar is only refused if the output would replace it.
+  claim if fails Refusal(_) {
+    io.is_same_file returned true or any io.read(_, _) returned text { convert.pack(text) fails }
+  }
+
   // A packed file has no names or bookings, so the calendar couldn't be recovered from it.
   if io.is_same_file(source.path(), out.path()) {
     fail refusal(:cannot_run, out, "the packed file would replace the calendar")
@@ -48,10 +66,38 @@ fn pack(source: cli.File, out: cli.File) {
 
   text = io.read(source.path())
   packed = convert.pack(text) catch e { fail refusal(:bad_calendar, source, "{e}") }
-  io.save_or_print(out.path(), add => add(packed))
+  save(out.path(), packed)
 }
 
+// Replaces the file all at once. It's a function of its own so that claims can name its bytes.
+fn save(to: Path, packed: [u8]) { io.save_or_print(to, add => add(packed)) }
+
 fn unpack(source: cli.File, sites: cli.File) {
+  claim never uses files except [files.read]
+
+  // It prints the report of the file and the index that it read, and nothing else.
+  claim if succeeds {
+    any io.read(file_path, _) returned file {
+      any io.read(index_path, _) returned text {
+        file_path == source.path()
+          and index_path == sites.path()
+          and convert.unpack(file, text) returns unpacked
+          and io.printed() == report.text_of(unpacked.free, unpacked.index)
+      }
+    }
+  }
+
+  // It only refuses what can't be unpacked, and then prints no nights at all.
+  claim if fails Refusal(_) {
+    io.printed() == [] and any io.read(file_path, _) returned file {
+      any io.read(index_path, _) returned text {
+        file_path == source.path()
+          and index_path == sites.path()
+          and convert.unpack(file, text) fails
+      }
+    }
+  }
+
   packed = io.read(source.path())
   text = io.read(sites.path())
   unpacked = convert.unpack(packed, text) catch e {
@@ -67,6 +113,17 @@ fn unpack(source: cli.File, sites: cli.File) {
 }
 
 fn run(command: Command) {
+  claim never uses files except [pack, unpack]
+  claim before pack(source, out) {
+    command is :pack(named, options) and source == named and out == options.out
+  }
+
+  claim before unpack(source, sites) {
+    command is :unpack(named, options) and source == named and sites == options.sites
+  }
+
+  claim if succeeds { pack returned _ or unpack returned _ }
+
   match command {
     :pack(source, options) => pack(source, options.out)
     :unpack(source, options) => unpack(source, options.sites)
@@ -79,6 +136,9 @@ fn complain(trouble: Trouble, message: Str) -> u8 {
 }
 
 fn main() -> u8 {
+  claim never uses files except [run]
+  claim if run failed _ { result != 0 }
+
   command = cli.read<Command>("campbits") catch e { return cli.report(e) }
   run(command) catch e {
     return match e {
