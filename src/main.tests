@@ -158,9 +158,28 @@ test "a damaged file is refused" with scenarios {
   })
 }
 
+test "damage to a header is explained" with scenarios {
+  with_winter_packed(() => {
+    file = read_file_bytes("winter.camp") else panic("it wasn't packed")
+    start = "winter.camp: this file is damaged"
+    write_file("winter.camp", file[..48])
+    expect unpack_against(winter) == refused(3, "{start}: it ends before its header does")
+
+    write_file("winter.camp", concat([file[..4], [u8(2)], file[5..]]))
+    expect unpack_against(winter)
+      == refused(3, "{start} or from a newer campbits: its format is 2, and not 1")
+
+    write_file("winter.camp", concat([file[..5], [u8(0xff)], file[6..]]))
+    expect unpack_against(winter)
+      == refused(3, "{start}: its season or its number of sites is impossible")
+  })
+}
+
 test "a bad index is blamed, and not the packed file" with scenarios {
   with_winter_packed(() => {
     expect unpack_against("site") == refused(1, "index: line 1: this site has no name")
+    expect unpack_against("site A\nsite a")
+      == refused(1, "index: line 2: this site is already listed on line 1")
   })
 }
 

@@ -83,6 +83,7 @@ pub fn encode(free: Availability, index: [Text]) -> List<u8> {
 pub fn decode(file: [u8], index: [Text]) -> Availability {
   claim succeeds == (is_sound(file) and was_made_with(file, index))
   claim if succeeds { holds(file, result) and result.site_count == index.size }
+  claim (fails Unreadable(_)) == (not is_sound(file))
 
   // Damage is looked for first, so that a damaged fingerprint isn't blamed on the index.
   free = read_contents(file)
@@ -157,4 +158,29 @@ pub proof fn unpacking_undoes_packing(free: Availability, index: [Text]) {
   require free.site_count == index.size
 
   claim decode(encode(free, index), index) == free
+}
+
+// A changed byte is always noticed, wherever it is and however large the file.
+pub proof fn one_changed_byte_is_damage(file: [u8], at: Size, byte: u8) {
+  require is_sound(file), at < file.size, byte != file[at]
+
+  claim not is_sound(file.with_item_at(at, byte))
+
+  end = file.size - 4
+  damaged = file.with_item_at(at, byte)
+  if at < end {
+    prove damaged[..end] == file[..end].with_item_at(at, byte)
+    prove damaged.load_be32(end) == file.load_be32(end)
+    crc.crc32_shows_change(0, file[..end], at, byte)
+  } else {
+    prove damaged[..end] == file[..end]
+    prove damaged.load_be32(end) != file.load_be32(end)
+  }
+}
+
+// A file that has been cut short, or added to, is never taken for a sound one.
+pub proof fn a_changed_length_is_damage(shorter: [u8], longer: [u8]) {
+  require shorter.size < longer.size, shorter.is_prefix_of(longer)
+
+  claim not (is_sound(shorter) and is_sound(longer))
 }
