@@ -39,7 +39,8 @@ The spec leaves these open. Each says what the program does for now.
   dates aren't checked against the season or each other.
 - Only the first mistake that's found is reported.
 - Lines may end in LF or CR LF, and the file may begin with a byte order mark. A CR by itself is
-  refused.
+  refused. So is any other line break in the middle of a line, such as a form feed or U+2028, since
+  it could hide a booking in a comment.
 - `pack` replaces an existing output file without asking.
 - A file that's both damaged and for another layout is reported as damaged. A refused file prints
   no nights at all.

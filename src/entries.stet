@@ -22,6 +22,7 @@ pub data Line { number: Int, entry: Entry }
 pub type Problem =
   | not_utf8
   | stray_carriage_return
+  | stray_line_break
   | unknown_keyword(Text)
   | no_name
   | unprintable_name
@@ -37,6 +38,7 @@ Problem is Shown {
     match self {
       :not_utf8 => "this line isn't UTF-8 text"
       :stray_carriage_return => "this line has a carriage return with no line feed after it"
+      :stray_line_break => "this line is split by a break that isn't a line feed"
       :unknown_keyword(word) =>
         "expected season, site, open, closed or booked, but found \"{word}\""
       :no_name => "this site has no name"
@@ -86,8 +88,9 @@ pub spec fn are_in_order(lines: [Line]) -> Bool {
 fn parse_line(bytes: [u8]) -> Entry? {
   text = bytes.utf8() else fail Problem.not_utf8
 
-  // An editor may show this as the end of a line, and then a comment could hide a booking.
+  // An editor may show these as the end of a line, and then a comment could hide a booking.
   if text.has('\r') { fail Problem.stray_carriage_return }
+  if has_inner_break(text) { fail Problem.stray_line_break }
 
   words = unicode.words(text)
   first_word = try words.first()
@@ -103,6 +106,15 @@ fn parse_line(bytes: [u8]) -> Entry? {
     "booked" => :booked(parse_stay(parts[1..]))
     else => fail Problem.unknown_keyword(first_word)
   }
+}
+
+// Looks for Unicode's other line breaks, which text from a word processor may have: a vertical tab,
+// a form feed, "next line", and the line and paragraph separators.
+fn has_inner_break(text: Str) -> Bool {
+  // Nearly every line is plain ASCII, and needs no decoding.
+  if text.is_ascii() and not text.has('\u{b}') and not text.has('\u{c}') { return false }
+  unicode.trim(text).chars
+    .any(char => char is '\u{b}' | '\u{c}' | '\u{85}' | '\u{2028}' | '\u{2029}')
 }
 
 // Spacing, and how an accent was typed, can't be seen, so they don't make a different name.

@@ -54,3 +54,22 @@ test "a line that isn't understood is never skipped" {
   expect parse_line("site A\u{1b}[2J") fails :unprintable_name
   expect parse_line([0xff]) fails :not_utf8
 }
+
+test "a break that an editor shows as a new line can't hide a booking or a site" {
+  line_break = each("\u{b}", "\u{c}", "\u{85}", "\u{2028}", "\u{2029}")
+  first = each("open 2027-07-04  # July", "# July", "site A")
+  second = each("booked 2027-07-04 departs 2027-07-06", "site B")
+  expect problem_with("{first}{line_break}{second}")
+    == "this line is split by a break that isn't a line feed"
+}
+
+test "a page break before or after a line hides nothing, and is passed over" {
+  expect parse_line("\u{c}") is none
+  expect parse_line("\u{c}site A\u{2028}") == :site("A")
+}
+
+test "bytes that can't be shown are explained" {
+  expect problem_with([0xff]) == "this line isn't UTF-8 text"
+  expect problem_with("a\rb") == "this line has a carriage return with no line feed after it"
+  expect problem_with("site \u{7}") == "this site's name has a control character in it"
+}
