@@ -1,6 +1,6 @@
 // Reads each line of a calendar by itself. README.md describes the format.
 import unicode
-import ./nights { Night, Nights, Stay, date_of }
+import ./nights { Night, Nights, Stay, date_of, date_text }
 
 const byte_order_mark = "\u{feff}"
 
@@ -65,10 +65,14 @@ BadLine is Shown {
 pub fn read_lines(file: [u8]) -> List<Line> {
   claim if succeeds { are_in_order(result) }
 
+  // Each line is read once, in order, and none that says something is left out.
+  claim if succeeds { are_read_from(result, without_mark(file).line_list()) }
+
   contents = file.strip_prefix(byte_order_mark) else file
   var lines = List<Line>()
   for at, bytes in contents.lines() {
     invariant are_in_order(lines) and every line in lines { line.number <= at }
+    invariant are_read_from(lines, contents.line_list()[..at])
 
     number = at + 1
     found = parse_line(bytes) catch problem { fail BadLine { number, problem } }
@@ -76,6 +80,19 @@ pub fn read_lines(file: [u8]) -> List<Line> {
   }
 
   lines
+}
+
+spec fn without_mark(file: [u8]) -> [u8] {
+  if file.starts_with([0xef, 0xbb, 0xbf]) { file[3..] } else { file }
+}
+
+spec fn are_read_from(lines: [Line], texts: [List<u8>]) -> Bool {
+  (every line in lines {
+    1 <= line.number <= texts.size and says(texts[line.number - 1], line.entry)
+  })
+    and every at, text in texts {
+      says_nothing(text) or lines.any(line => line.number == at + 1)
+    }
 }
 
 pub spec fn are_in_order(lines: [Line]) -> Bool {
@@ -86,6 +103,10 @@ pub spec fn are_in_order(lines: [Line]) -> Bool {
 
 // Returns none for a blank line or a comment.
 fn parse_line(bytes: [u8]) -> Entry? {
+  claim if succeeds {
+    if result is some(entry) { says(bytes, entry) } else { says_nothing(bytes) }
+  }
+
   text = bytes.utf8() else fail Problem.not_utf8
 
   // An editor may show these as the end of a line, and then a comment could hide a booking.
@@ -97,7 +118,7 @@ fn parse_line(bytes: [u8]) -> Entry? {
   if first_word == "site" { return :site(parse_name(words[1..])) }
 
   // A name may have a # in it, as "Cabin #3" does, so only other lines can end with a comment.
-  parts = unicode.words(text.cut('#').0)
+  parts = words_before_comment(text)
   keyword = try parts.first()
   match keyword {
     "season" => :season(parse_nights(keyword, parts[1..]))
@@ -126,6 +147,8 @@ fn parse_name(words: [Str]) -> Text {
 }
 
 fn parse_nights(keyword: Str, words: [Str]) -> Nights {
+  claim if succeeds { spell_nights(words, result) }
+
   (first, last) = match words {
     [date] => (parse_date(date), parse_date(date))
     [start, "through", end] => (parse_date(start), parse_date(end))
@@ -138,6 +161,8 @@ fn parse_nights(keyword: Str, words: [Str]) -> Nights {
 
 // A stay has its own word in place of "through", since its second date isn't one of its nights.
 fn parse_stay(words: [Str]) -> Stay {
+  claim if succeeds { spell_stay(words, result) }
+
   [start, "departs", end] = words else fail Problem.not_a_stay
   arrival = parse_date(start)
   departure = parse_date(end)
@@ -153,3 +178,42 @@ fn parse_date(word: Str) -> Night {
 fn looks_like_date(word: Str) -> Bool {
   word.bytes.map(byte => if byte.is_digit() { u8('0') } else { byte }) == "0000-00-00".bytes
 }
+
+// Whether the line has the entry's keyword and dates, and nothing else but a comment. A site line
+// only has to begin with its keyword, so this says nothing about the name.
+spec fn says(line: [u8], entry: Entry) -> Bool {
+  opaque
+
+  text = line.utf8() else return false
+  words = words_before_comment(text)
+  match entry {
+    :site(_) => unicode.words(text).first() == "site"
+    :season(run) => words.first() == "season" and spell_nights(words[1..], run)
+    :open(run) => words.first() == "open" and spell_nights(words[1..], run)
+    :closed(run) => words.first() == "closed" and spell_nights(words[1..], run)
+    :booked(stay) => words.first() == "booked" and spell_stay(words[1..], stay)
+  }
+}
+
+spec fn says_nothing(line: [u8]) -> Bool {
+  opaque
+
+  line.utf8() is some(text)
+    and (unicode.words(text).size == 0 or words_before_comment(text).size == 0)
+}
+
+spec fn spell_nights(words: [Str], run: Nights) -> Bool {
+  match words {
+    [date] => date == date_text(run.first) and run.last == run.first
+    [first, "through", last] => first == date_text(run.first) and last == date_text(run.last)
+    else => false
+  }
+}
+
+spec fn spell_stay(words: [Str], stay: Stay) -> Bool {
+  words is [arrival, "departs", departure]
+    and arrival == date_text(stay.arrival)
+    and departure == date_text(stay.departure)
+}
+
+fn words_before_comment(text: Str) -> List<Str> { unicode.words(text.cut('#').0) }

@@ -13,7 +13,27 @@ pub data Nights { first: Night, last: Night } where first <= last
 pub data Stay { arrival: Night, departure: Night } where arrival < departure
 
 // Reads a date that's written as YYYY-MM-DD. Returns none if there's no such date.
-pub fn parse_night(text: Str) -> Night? { (try time.Date.parse(text)).day_number() }
+pub fn parse_night(text: Str) -> Night? {
+  claim every night: Night { (result == night) == (text.bytes == date_text(night)) }
+
+  prove every night: Night {
+    time.parsed_date(date_text(night)) == time.date_of_epoch_day(night)
+  } by {
+    time.date_text_round_trip(time.date_of_epoch_day(night), text)
+  }
+
+  prove every night: Night { time.epoch_day(time.date_of_epoch_day(night)) == night } by {
+    time.date_round_trip_from_day(night)
+  }
+
+  date = try time.Date.parse(text)
+  proof time.epoch_day_round_trip(date)
+  date.day_number()
+}
+
+// The night's date as YYYY-MM-DD. Claims about reading and about printing both use this, so a date
+// is printed just as it was written.
+pub spec fn date_text(night: Int) -> [u8] { time.date_text(time.date_of_epoch_day(night)) }
 
 pub fn date_of(night: Night) -> time.Date { time.Date.from_day_number(night) }
 
@@ -42,9 +62,8 @@ Nights is Shown {
 }
 
 pub spec fn text_of(run: Nights) -> [u8] {
-  first = time.date_text(time.date_of_epoch_day(run.first))
-  last = time.date_text(time.date_of_epoch_day(run.last))
-  if run.first == run.last { first } else { first + " through " + last }
+  first = date_text(run.first)
+  if run.first == run.last { first } else { first + " through " + date_text(run.last) }
 }
 
 // Returns the nights that the party sleeps at the site.
