@@ -32,6 +32,13 @@ expect_exit 0 pack calendar --out packed
 expect_exit 0 unpack packed --sites calendar
 diff report out
 
+# A report that couldn't be written is never taken for a whole one.
+if [ -w /dev/full ]; then
+  code=0
+  "$PROGRAM" unpack packed --sites calendar > /dev/full 2> err || code=$?
+  [ "$code" = 2 ]
+fi
+
 printf 'site B\nsite A\n' > reordered
 expect_exit 4 unpack packed --sites reordered
 diff /dev/null out
@@ -75,3 +82,16 @@ expect_exit 0 pack wide --out packed
 expect_exit 0 unpack packed --sites wide
 [ "$(grep -c '^  free ' out)" -eq 130000 ]
 [ "$(grep -c '^  free 2028-02-20 through 2028-03-09 (19 nights)$' out)" -eq 10000 ]
+
+# A site's ranges are held in memory together. This one is open on odd days up to the 27th, for
+# 1,000 years.
+awk 'BEGIN {
+  print "season 2000-01-01 through 2999-12-31\nsite A"
+  for (year = 2000; year < 3000; year++)
+    for (month = 1; month <= 12; month++)
+      for (day = 1; day <= 27; day += 2) printf "open %d-%02d-%02d\n", year, month, day
+}' > patchy
+expect_exit 0 pack patchy --out packed
+expect_exit 0 unpack packed --sites patchy
+sed -n 's/^  free \(.*\) (1 night)$/open \1/p' out > reopened
+grep '^open' patchy | cmp - reopened
