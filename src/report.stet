@@ -15,7 +15,12 @@ pub fn print(free: Availability, index: [Text]) fails io.Error {
 // `with_stdout` to itself, which lets the prover follow it.
 fn print_sections(free: Availability, index: [Text]) fails io.Error {
   require free.site_count == index.size
-  claim if succeeds { io.printed() == sections_of(free, index) }
+
+  // Each name is followed by the free nights of the site in the same position, and no other's.
+  claim if succeeds {
+    io.printed()
+      == range_list(0, index.size).flat_map(site => section_of(index[site], free.free_runs(site)))
+  }
 
   io.with_stdout(add => for site, name in index { add(section(name, free.free_runs(site))) })
 }
@@ -36,14 +41,9 @@ fn section(name: Str, runs: [Nights]) -> Text {
 pub spec fn text_of(free: Availability, index: [Text]) -> [u8] {
   require free.site_count == index.size
 
-  "season ".bytes + nights.text_of(free.season) + "\n" + sections_of(free, index)
-}
-
-// Each name is followed by the free nights of the site in the same position, and no other's.
-spec fn sections_of(free: Availability, index: [Text]) -> [u8] {
-  require free.site_count == index.size
-
-  range_list(0, index.size).flat_map(site => section_of(index[site], free.free_runs(site)))
+  sections =
+    range_list(0, index.size).flat_map(site => section_of(index[site], free.free_runs(site)))
+  "season ".bytes + nights.text_of(free.season) + "\n" + sections
 }
 
 spec fn section_of(name: Str, runs: [Nights]) -> [u8] {
