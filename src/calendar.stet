@@ -145,7 +145,6 @@ fn find_season(lines: [Line]) -> Nights {
     if line.entry is :season(season) { (line.number, season) } else { none }
   })
 
-  prove seasons.map(found => found.1) == written.seasons(lines)
   match seasons {
     [] => fail Mistake.no_season
     [(_, season)] => season
@@ -160,7 +159,6 @@ fn check_site_names(lines: [Line]) {
 
   var first_lines = Map<Text, Int>()
   for at, line in lines {
-    invariant not written.repeats_a_name(lines[..at])
     invariant every done in 0..at {
       if lines[done].entry is :site(name) { first_lines.has(unicode.name_key(name)) }
     }

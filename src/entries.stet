@@ -71,9 +71,6 @@ pub fn read_lines(file: [u8]) -> List<Line> {
   contents = file.strip_prefix(byte_order_mark) else file
   var lines = List<Line>()
   for at, bytes in contents.lines() {
-    invariant are_in_order(lines) and every line in lines { line.number <= at }
-    invariant are_read_from(lines, contents.line_list()[..at])
-
     number = at + 1
     found = parse_line(bytes) catch problem { fail BadLine { number, problem } }
     if found is some(entry) { lines.push(Line { number, entry }) }

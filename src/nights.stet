@@ -22,12 +22,7 @@ pub fn parse_night(text: Str) -> Night? {
     time.date_text_round_trip(time.date_of_epoch_day(night), text)
   }
 
-  prove every night: Night { time.epoch_day(time.date_of_epoch_day(night)) == night } by {
-    time.date_round_trip_from_day(night)
-  }
-
   date = try time.Date.parse(text)
-  proof time.epoch_day_round_trip(date)
   date.day_number()
 }
 

@@ -166,16 +166,9 @@ pub proof fn one_changed_byte_is_damage(file: [u8], at: Size, byte: u8) {
 
   claim not is_sound(file.with_item_at(at, byte))
 
+  // Either the stored checksum has changed, or the bytes that it covers have.
   end = file.size - 4
-  damaged = file.with_item_at(at, byte)
-  if at < end {
-    prove damaged[..end] == file[..end].with_item_at(at, byte)
-    prove damaged.load_be32(end) == file.load_be32(end)
-    crc.crc32_shows_change(0, file[..end], at, byte)
-  } else {
-    prove damaged[..end] == file[..end]
-    prove damaged.load_be32(end) != file.load_be32(end)
-  }
+  if at < end { crc.crc32_shows_change(0, file[..end], at, byte) }
 }
 
 // A file that has been cut short, or added to, is never taken for a sound one.

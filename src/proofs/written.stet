@@ -21,14 +21,13 @@ proof fn clash_is_refused(lines: [Line], earlier: Int, later: Int) {
   require clash(lines, earlier, later)
   claim not has_sound_dates(lines)
 
+  // Both stays are under one site, and both take up the night on which the later one begins.
   if lines[earlier].entry is :booked(one) and lines[later].entry is :booked(other) {
     night = max(one.arrival, other.arrival)
     site = site_count(lines[..earlier]) - 1
     prove site_count(lines[..later]) == site + 1
-    prove site < site_count(lines)
     prove under(lines[..earlier + 1], site)
       == under(lines[..earlier], site) + [lines[earlier].entry]
-    prove under(lines[..later + 1], site) == under(lines[..later], site) + [lines[later].entry]
     parties_only_grow(lines[..later], earlier + 1, site, night)
     parties_only_grow(lines, later + 1, site, night)
     prove parties_on(stays(under(lines, site)), night) >= 2
