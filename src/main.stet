@@ -137,7 +137,8 @@ fn complain(trouble: Trouble, message: Str) -> u8 {
 
 fn main() -> u8 {
   claim never uses files except [run]
-  claim if run failed _ { result != 0 }
+  claim run called or cli.read failed _
+  claim if run called { (result == 0) == (run returned _) }
 
   command = cli.read<Command>("campbits") catch e { return cli.report(e) }
   run(command) catch e {
