@@ -55,23 +55,49 @@ It has a 49-byte header with the season, the number of sites and a SHA-256 finge
 then the bits, and then a CRC-32. [src/packed_file.stet](src/packed_file.stet) has the layout.
 
 ## What's proved
-Once a calendar's text has been read, these hold for every calendar:
-- Packing it and unpacking it gives each site exactly the nights of the season on which it's open,
-  not closed and not booked, in ranges that are in order and don't touch.
-- No unpacked range has a night that a party has booked. A stay never takes up its departure night.
-- A file unpacks against the index that it was made with, and against none with another fingerprint.
-  Two different indexes could only share a fingerprint through a SHA-256 collision.
-- A file is refused unless its header is possible, and its size and checksum are right.
-- The search for a double booking finds one exactly when two of a site's stays share a night.
+These hold for every input. [src/written.stet](src/written.stet) says what a calendar's lines mean,
+and [src/guarantees.stet](src/guarantees.stet) has the rules that span both commands.
 
-It's also proved that no input can make either command panic, though both hold their files in
-memory, which can run out.
+**Reading a calendar**
+- No line is skipped unless it's blank or a comment. Each line of dates is read as the keyword and
+  the dates that it spells, and reaches the site above it and no other.
+- Once each line has been read, a calendar is packed exactly when it has one season and at least one
+  site, no name is repeated, each line of dates has a site above it and a night in the season, and
+  no site is booked twice for one night. The header also limits it to 4,294,967,295 sites.
+- `pack` and `unpack` get the same site index from the same calendar.
+
+**Packing and unpacking**
+- Each site gets back exactly the nights of the season on which it's open, not closed and not
+  booked, in ranges that are in order and don't touch. Dates are printed just as they're written.
+- No unpacked range has a night that a line books. A stay never takes up its departure night.
+- A file unpacks against any valid index with the same names in the same order, and against none
+  with another fingerprint. Two different indexes could only share a fingerprint through a SHA-256
+  collision.
+- A file is refused as damaged exactly when its header is impossible, or its size or checksum is
+  wrong. That's always so if one byte has changed, or if it has been cut short or added to. Wider
+  damage could leave the CRC-32 matching, about once in four billion times.
+
+**The commands**
+- `unpack` prints the report for the two files that it read, byte for byte, with each site's ranges
+  under that site's name. If it refuses them, it prints no nights. It never changes a file.
+- `pack` only writes by calling `save`, with the packing of the calendar that it read, and only once
+  the system has said that the output isn't that calendar.
+- Once it has started, neither exits with 0 unless it has done that. Neither refuses its files for
+  any reason but those above, a bad line, or a failure to read or write.
+- No input can make either panic, though both hold their files in memory, which can run out.
+
+The proofs rely on Stet's libraries for dates, SHA-256, CRC-32 and Unicode.
 
 ## What's only tested
-- Reading the text of a calendar or an index, and the messages for mistakes.
-- Turning dates into counts of days and back, printing each site's ranges under its name, and the
-  commands' calls of the proved steps. Both commands are compared with a separate model around the
-  turn of the year, leap days and the year 2100.
-- That the checksum notices damage. Every change to one byte of a sample file is tried.
-- That a pack never replaces its own calendar, and leaves the old file or the new one after a kill,
-  a power cut, a failing disk or another pack at the same time.
+- Splitting a line into words and a comment, and getting a site's name from its line.
+- Which single lines are refused. The proofs say that a line which is accepted is read rightly, but
+  not that a good one is accepted.
+- Reading the command line, the messages, and which exit code each kind of failure gets.
+- The order of the bits in a byte, and that files packed by earlier versions are still read. A
+  sample file is compared byte for byte.
+- That `save` writes those bytes, and leaves the old file or the new one after a kill, a power cut,
+  a failing disk or another pack at the same time.
+- That the calendar is recognized under another name, such as a link.
+
+Both commands are also compared with a separate model, which does its own date arithmetic, around
+the turn of the year, leap days and the year 2100.
