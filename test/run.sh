@@ -55,6 +55,10 @@ expect_exit 2 pack calendar --out symbolic
 expect_exit 2 pack calendar --out hard
 cmp calendar original
 
+# It's safe too when it comes through a pipe, which hides the file that it came from.
+cat calendar | expect_exit 2 pack /dev/stdin --out calendar
+cmp calendar original
+
 # The longest season has every date there is, and the stays here span a century's missing leap day.
 awk 'BEGIN {
   print "season 0000-01-01 through 9999-12-31"
