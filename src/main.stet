@@ -52,6 +52,13 @@ fn pack(source: cli.File, out: cli.File) {
       }
   }
 
+  // However its input arrives, it only replaces what it has seen not to be a calendar or an index.
+  claim before save(to, _) {
+    (any io.stat(at) returned found {
+      at == to and not (found is some(stat) and stat.kind == :file and stat.size > 0)
+    }) or any io.read(at, _) returned earlier { at == to and calendar.read_index(earlier) fails }
+  }
+
   claim if succeeds { save returned _ }
 
   // A good calendar is only refused if the output would replace it.
