@@ -81,7 +81,8 @@ and [src/guarantees.stet](src/guarantees.stet) has the rules that span both comm
 - `unpack` prints the report for the two files that it read, byte for byte, with each site's ranges
   under that site's name. If it refuses them, it prints no nights. It never changes a file.
 - `pack` only writes by calling `save`, with the packing of the calendar that it read, and only once
-  the system has said that the output isn't that calendar.
+  the system has said that the output isn't that calendar, and it has seen that the output doesn't
+  read as any calendar or site index.
 - Once it has started, neither exits with 0 unless it has done that. Neither refuses its files for
   any reason but those above, a bad line, or a failure to read or write.
 - No input can make either panic, though both hold their files in memory, which can run out.

@@ -48,7 +48,7 @@ fn pack(source: cli.File, out: cli.File) {
     to == out.path()
       and io.is_same_file(source.path(), out.path()) returned false
       and any io.read(from, _) returned text {
-        from == source.path() and convert.pack(text) == packed
+        from == source.path() and convert.pack(text) returns file and file == packed
       }
   }
 
@@ -61,9 +61,12 @@ fn pack(source: cli.File, out: cli.File) {
 
   claim if succeeds { save returned _ }
 
-  // A good calendar is only refused if the output would replace it.
+  // A good calendar is only refused if the output would replace it, or another.
   claim if fails Refusal(_) {
-    io.is_same_file returned true or any io.read(_, _) returned text { convert.pack(text) fails }
+    io.is_same_file returned true or any io.read(from, _) returned text {
+      (from == source.path() and convert.pack(text) fails)
+        or (from == out.path() and calendar.read_index(text) succeeds)
+    }
   }
 
   // A packed file has no names or bookings, so the calendar couldn't be recovered from it.
@@ -73,7 +76,24 @@ fn pack(source: cli.File, out: cli.File) {
 
   text = io.read(source.path())
   packed = convert.pack(text) catch e { fail refusal(:bad_calendar, source, "{e}") }
+
+  // The calendar may have come through a pipe, or the output may be another season's.
+  if has_calendar(out.path()) {
+    fail refusal(:cannot_run, out, "the packed file would replace a calendar or a site index")
+  }
+
   save(out.path(), packed)
+}
+
+// Whether there's a file here that lists sites, as every calendar does.
+fn has_calendar(path: Path) -> Bool {
+  // Reading a pipe or a terminal would wait, and the empty file of a `>` may not be ours to read.
+  stat = io.stat(path) else return false
+  if stat.kind != :file or stat.size == 0 { return false }
+
+  contents = io.read(path)
+  _ = calendar.read_index(contents) catch _ { return false }
+  true
 }
 
 // Replaces the file all at once. It's a function of its own so that claims can name its bytes.

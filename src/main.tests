@@ -65,6 +65,28 @@ test "a pack never replaces its own calendar" with scenarios {
   })
 }
 
+test "a pack never replaces another calendar, or a site index" with scenarios {
+  with_tool(() => {
+    for other in [winter, one_night, "site A\nsite B"] {
+      write_file("other", other)
+      expect run_command("pack winter.txt -o other")
+        == refused(2, "other: the packed file would replace a calendar or a site index")
+      expect read_file("other") == other
+    }
+  })
+}
+
+test "a pack replaces an earlier packed file, even one that's empty or damaged" with scenarios {
+  with_winter_packed(() => {
+    file = read_file_bytes("winter.camp") else panic("it wasn't packed")
+    for earlier in [file[..], file[..0], file[..60], file[1..]] {
+      write_file("out", earlier)
+      expect run_command("pack short.txt -o out") == CommandResult {}
+      expect run_command("unpack out -s short.txt").exit_code == 0
+    }
+  })
+}
+
 test "a missing file or option is reported" with scenarios {
   with_tool(() => {
     expect run_command("pack none.txt -o out") == refused(2, "none.txt: no such file or folder")

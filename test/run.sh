@@ -59,6 +59,11 @@ cmp calendar original
 cat calendar | expect_exit 2 pack /dev/stdin --out calendar
 cmp calendar original
 
+# An output that's a stream is written to, and isn't waited on in search of a calendar.
+"$PROGRAM" pack calendar --out /dev/stdout | cmp - packed
+expect_exit 0 pack calendar --out /dev/stdout
+cmp out packed
+
 # The longest season has every date there is, and the stays here span a century's missing leap day.
 awk 'BEGIN {
   print "season 0000-01-01 through 9999-12-31"
