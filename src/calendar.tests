@@ -43,6 +43,16 @@ test "a site can't be listed twice, even in another case" {
     == "line 4: this site is already listed on line 2"
 }
 
+test "a site can't be listed twice with a zero-width space, to be offered while it's booked" {
+  text = """
+    {july}site Oak
+      booked 2027-07-04 departs 2027-07-06
+    site Oak\u{200b}
+      open 2027-07-01 through 2027-07-31
+    """
+  expect mistake_in(text) == "line 4: this site is already listed on line 2"
+}
+
 test "dates above the first site are refused" {
   expect mistake_in("{july}closed 2027-07-04\nsite A")
     == "line 2: these dates need a site line above them"
