@@ -53,6 +53,33 @@ test "a site can't be listed twice with a zero-width space, to be offered while 
   expect mistake_in(text) == "line 4: this site is already listed on line 2"
 }
 
+fn invisible_chars() -> List<Char> {
+  var chars = List<Char>()
+  for code in 0..0x11_0000 {
+    if Char.of(u32(code)) is some(char) and unicode.is_default_ignorable(char) { chars.push(char) }
+  }
+
+  chars
+}
+
+test "no invisible character makes a name, or tells two sites apart" {
+  chars = invisible_chars()
+  expect chars.size > 4000
+  for char in chars {
+    // A mark that changes the direction of text is refused in any name.
+    if char.is_unsafe_to_print() {
+      expect read_index("site A{char}") fails entries.BadLine { problem: :unprintable_name, .. }
+      continue
+    }
+
+    expect read_index("site {char} {char}") fails entries.BadLine { problem: :no_name, .. }
+    expect read_index("site A{char}\nsite B{char}") == ["A{char}", "B{char}"]
+    for twin in ["{char} \u{e9} 1", "e{char}\u{301} 1", "\u{c9} {char} 1", "\u{e9} 1{char}"] {
+      expect read_index("site \u{e9} 1\nsite {twin}") fails Mistake.repeated_site(2, 1)
+    }
+  }
+}
+
 test "dates above the first site are refused" {
   expect mistake_in("{july}closed 2027-07-04\nsite A")
     == "line 2: these dates need a site line above them"
