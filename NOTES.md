@@ -32,9 +32,10 @@ The spec leaves these open. Each says what the program does for now.
   dates may overlap freely.
 - A stay lasts at least one night.
 - A calendar or an index needs at least one site. The `season` line may be anywhere.
-- Two sites can't have names that differ only in case. A name can't have control characters.
+- Two sites can't have names that differ only in case, or in invisible characters such as a
+  zero-width space. A name needs something that can be seen, and can't have control characters.
 - The spacing in a name, and whether an accent was typed as one character or two, don't change the
-  layout.
+  layout. Adding or removing an invisible character does.
 - In an index, every line has to be readable, so that a mistyped `site` line isn't skipped. But its
   dates aren't checked against the season or each other.
 - Only the first mistake that's found is reported.

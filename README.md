@@ -91,6 +91,7 @@ The proofs rely on Stet's libraries for dates, SHA-256, CRC-32 and Unicode.
 
 ## What's only tested
 - Splitting a line into words and a comment, and getting a site's name from its line.
+- Which names count as the same.
 - Which single lines are refused. The proofs say that a line which is accepted is read rightly, but
   not that a good one is accepted.
 - Reading the command line, the messages, and which exit code each kind of failure gets.

@@ -1,6 +1,5 @@
 // A season's calendar, put together from its lines.
-import unicode
-import ./entries { Line }
+import ./entries { Line, name_key }
 import ./nights { Night, Nights, Stay, date_of }
 import ./written
 
@@ -160,19 +159,17 @@ fn check_site_names(lines: [Line]) {
   var first_lines = Map<Text, Int>()
   for at, line in lines {
     invariant every done in 0..at {
-      if lines[done].entry is :site(name) { first_lines.has(unicode.name_key(name)) }
+      if lines[done].entry is :site(name) { first_lines.has(name_key(name)) }
     }
 
     invariant every key, number in first_lines {
       any done in 0..at {
-        lines[done].number == number
-          and lines[done].entry is :site(name)
-          and unicode.name_key(name) == key
+        lines[done].number == number and lines[done].entry is :site(name) and name_key(name) == key
       }
     }
 
     :site(name) = line.entry else continue
-    earlier = first_lines.get_or_insert(unicode.name_key(name), line.number)
+    earlier = first_lines.get_or_insert(name_key(name), line.number)
     if earlier != line.number { fail Mistake.repeated_site(line.number, earlier) }
   }
 }

@@ -1,3 +1,4 @@
+import unicode
 import ./helpers { stay, through }
 
 const july = "season 2027-07-01 through 2027-07-31\n"

@@ -137,10 +137,17 @@ fn has_inner_break(text: Str) -> Bool {
 
 // Spacing, and how an accent was typed, can't be seen, so they don't make a different name.
 fn parse_name(words: [Str]) -> Text {
-  if words.is_empty() { fail Problem.no_name }
   name = unicode.nfc(words.join(" "))
   if name.chars.any(char => char.is_unsafe_to_print()) { fail Problem.unprintable_name }
+  if name_key(name).is_empty() { fail Problem.no_name }
   name
+}
+
+// Returns a key that's the same for names that differ only in case, or in what can't be seen. The
+// name itself keeps its invisible characters, since emoji and some scripts are drawn by them.
+pub fn name_key(name: Str) -> Text {
+  visible = unicode.split_where(name, char => unicode.is_default_ignorable(char)).join("")
+  unicode.name_key(unicode.words(visible).join(" "))
 }
 
 fn parse_nights(keyword: Str, words: [Str]) -> Nights {

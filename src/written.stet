@@ -1,8 +1,7 @@
 // What a calendar's lines say, as a person would read them. Only claims use this.
 part proofs/written
 
-import unicode
-import ./entries { Entry, Line }
+import ./entries { Entry, Line, name_key }
 import ./nights { Nights, Stay, parties_on }
 
 pub spec fn seasons(lines: [Line]) -> [Nights] {
@@ -59,13 +58,13 @@ pub spec fn is_index(lines: [Line]) -> Bool {
   1 <= site_count(lines) <= 0xffff_ffff and not repeats_a_name(lines)
 }
 
-// Whether two sites have names that differ only in case, if at all.
+// Whether two sites have names that count as the same. Which names do is only tested.
 pub spec fn repeats_a_name(lines: [Line]) -> Bool {
   any later in 0..lines.size {
     any earlier in 0..later {
       lines[earlier].entry is :site(one)
         and lines[later].entry is :site(other)
-        and unicode.name_key(one) == unicode.name_key(other)
+        and name_key(one) == name_key(other)
     }
   }
 }
