@@ -63,6 +63,12 @@ test "a break that an editor shows as a new line can't hide a booking or a site"
     == "this line is split by a break that isn't a line feed"
 }
 
+test "zeros that run on from a comment can't hide a booking" {
+  var file = copy "site A\n# July\nbooked 2027-07-04 departs 2027-07-06\n".bytes
+  for at in 12..file.size - 1 { file[at] = 0 }
+  expect read_lines(file) fails BadLine { number: 2, .. }
+}
+
 test "a page break before or after a line hides nothing, and is passed over" {
   expect parse_line("\u{c}") is none
   expect parse_line("\u{c}site A\u{2028}") == :site("A")
