@@ -69,6 +69,39 @@ test "zeros that run on from a comment can't hide a booking" {
   expect read_lines(file) fails BadLine { number: 2, .. }
 }
 
+const every_kind_of_line = """
+  # Pine Hollow
+  season 2027-07-01 through 2027-07-31
+
+  site Cabin #2
+  \topen 2027-07-04\t# July
+  closed 2027-07-05#
+  booked 2027-07-01 departs 2027-07-03 # Okafor
+  """
+
+test "a stretch of zeros is refused, wherever it begins and ends" {
+  expect read_lines(every_kind_of_line).size == 5
+  for start in 0..every_kind_of_line.size {
+    var file = copy every_kind_of_line.bytes
+    for at in start..file.size {
+      file[at] = 0
+      expect read_lines(file) fails BadLine { .. }
+    }
+  }
+}
+
+test "a control character that isn't spacing is refused, wherever it is" {
+  for code in 0..0xa0 {
+    char = Char(u8(code))
+    if ' ' <= char <= '~' or char.is_space() { continue }
+    for at in 0..=every_kind_of_line.size {
+      var text = copy every_kind_of_line
+      text.insert(at, "{char}")
+      expect read_lines(text) fails BadLine { .. }
+    }
+  }
+}
+
 test "a page break before or after a line hides nothing, and is passed over" {
   expect parse_line("\u{c}") is none
   expect parse_line("\u{c}site A\u{2028}") == :site("A")
