@@ -41,7 +41,8 @@ The spec leaves these open. Each says what the program does for now.
 - Only the first mistake that's found is reported.
 - Lines may end in LF or CR LF, and the file may begin with a byte order mark. A CR by itself is
   refused. So is any other line break in the middle of a line, such as a form feed or U+2028, since
-  it could hide a booking in a comment.
+  it could hide a booking in a comment. So is any other control character but a tab, even in a
+  comment, since it's a sign of damage.
 - `pack` refuses an output that reads as a calendar or a site index, or that it can't read to find
   out. It replaces any other file without asking.
 - A file that's both damaged and for another layout is reported as damaged. A refused file prints

@@ -23,6 +23,7 @@ pub type Problem =
   | not_utf8
   | stray_carriage_return
   | stray_line_break
+  | control_character
   | unknown_keyword(Text)
   | no_name
   | unprintable_name
@@ -39,6 +40,7 @@ Problem is Shown {
       :not_utf8 => "this line isn't UTF-8 text"
       :stray_carriage_return => "this line has a carriage return with no line feed after it"
       :stray_line_break => "this line is split by a break that isn't a line feed"
+      :control_character => "this line has a control character in it, so the file may be damaged"
       :unknown_keyword(word) =>
         "expected season, site, open, closed or booked, but found \"{word}\""
       :no_name => "this site has no name"
@@ -113,6 +115,9 @@ fn parse_line(bytes: [u8]) -> Entry? {
   words = unicode.words(text)
   first_word = try words.first()
   if first_word == "site" { return :site(parse_name(words[1..])) }
+
+  // Damage, such as a stretch of zeros, may have joined the lines after a comment on to it.
+  if words.any(word => word.has_controls()) { fail Problem.control_character }
 
   // A name may have a # in it, as "Cabin #3" does, so only other lines can end with a comment.
   parts = words_before_comment(text)

@@ -102,6 +102,10 @@ test "a control character that isn't spacing is refused, wherever it is" {
   }
 }
 
+test "a comment may have the direction marks that come with a pasted phone number" {
+  expect parse_line("# \u{202a}555 0100\u{202c}") is none
+}
+
 test "a page break before or after a line hides nothing, and is passed over" {
   expect parse_line("\u{c}") is none
   expect parse_line("\u{c}site A\u{2028}") == :site("A")
@@ -110,5 +114,7 @@ test "a page break before or after a line hides nothing, and is passed over" {
 test "bytes that can't be shown are explained" {
   expect problem_with([0xff]) == "this line isn't UTF-8 text"
   expect problem_with("a\rb") == "this line has a carriage return with no line feed after it"
+  expect problem_with("# \u{0}")
+    == "this line has a control character in it, so the file may be damaged"
   expect problem_with("site \u{7}") == "this site's name has a control character in it"
 }
