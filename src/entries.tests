@@ -38,6 +38,11 @@ test "a bad date is explained" {
     == "the departure, 2027-07-01, has to be after the arrival, 2027-07-01"
 }
 
+test "a date that only looks right is shown with what's wrong with it" {
+  expect problem_with("open 2027-07-01\u{200b}")
+    == `expected a date as YYYY-MM-DD, but found "2027-07-01<U+200B>"`
+}
+
 test "a stay and a run of nights can't be written in each other's way" {
   expect problem_with(each("booked 2027-07-01 through 2027-07-03", "booked 2027-07-01"))
     == "expected \"booked DATE departs DATE\""
