@@ -1,5 +1,4 @@
-import unicode
-import ./helpers { stay, through }
+import ./helpers { invisible_chars, stay, through }
 
 const july = "season 2027-07-01 through 2027-07-31\n"
 
@@ -52,15 +51,6 @@ test "a site can't be listed twice with a zero-width space, to be offered while 
       open 2027-07-01 through 2027-07-31
     """
   expect mistake_in(text) == "line 4: this site is already listed on line 2"
-}
-
-fn invisible_chars() -> List<Char> {
-  var chars = List<Char>()
-  for code in 0..0x11_0000 {
-    if Char.of(u32(code)) is some(char) and unicode.is_default_ignorable(char) { chars.push(char) }
-  }
-
-  chars
 }
 
 test "no invisible character makes a name, or tells two sites apart" {

@@ -1,4 +1,4 @@
-import ./helpers { stay, through }
+import ./helpers { invisible_chars, stay, through }
 
 fn problem_with(line: [u8]) -> Text {
   _ = parse_line(line) catch problem { return "{problem}" }
@@ -41,6 +41,14 @@ test "a bad date is explained" {
 test "a date that only looks right is shown with what's wrong with it" {
   expect problem_with("open 2027-07-01\u{200b}")
     == `expected a date as YYYY-MM-DD, but found "2027-07-01<U+200B>"`
+}
+
+test "a word that's quoted in a message has each invisible character spelled out" {
+  for char in invisible_chars() {
+    code = "<U+{Int(char).hex(4).upper_ascii()}>"
+    expect problem_with("{char}site A").ends_with("found \"{code}site\"")
+    expect problem_with("open 2027-{char}07-01{char}").ends_with("found \"2027-{code}07-01{code}\"")
+  }
 }
 
 test "a stay and a run of nights can't be written in each other's way" {
