@@ -42,12 +42,12 @@ Problem is Shown {
       :stray_line_break => "this line is split by a break that isn't a line feed"
       :control_character => "this line has a control character in it, so the file may be damaged"
       :unknown_keyword(word) =>
-        "expected season, site, open, closed or booked, but found \"{word}\""
+        "expected season, site, open, closed or booked, but found {quoted(word)}"
       :no_name => "this site has no name"
       :unprintable_name => "this site's name has a control character in it"
       :not_nights(keyword) => "expected \"{keyword} DATE\" or \"{keyword} DATE through DATE\""
       :not_a_stay => "expected \"booked DATE departs DATE\""
-      :not_a_date(word) => "expected a date as YYYY-MM-DD, but found \"{word}\""
+      :not_a_date(word) => "expected a date as YYYY-MM-DD, but found {quoted(word)}"
       :no_such_date(word) => "there's no such date as {word}"
       :ends_before_start(first, last) =>
         "the last night, {date_of(last)}, is before the first, {date_of(first)}"
@@ -55,6 +55,20 @@ Problem is Shown {
         "the departure, {date_of(departure)}, has to be after the arrival, {date_of(arrival)}"
     }
   }
+}
+
+// Spells out any invisible characters, without which the word may look just right.
+fn quoted(word: Str) -> Text {
+  var text = ""
+  for char in word.chars {
+    if unicode.is_default_ignorable(char) {
+      text.add("<U+{Int(char).hex(4).upper_ascii()}>")
+    } else {
+      text.push_char(char)
+    }
+  }
+
+  "\"{text}\""
 }
 
 pub data BadLine { number: Int, problem: Problem }
