@@ -60,7 +60,8 @@ and [src/guarantees.stet](src/guarantees.stet) has the rules that span both comm
 
 **Reading a calendar**
 - No line is skipped unless it's blank or a comment. Each line of dates is read as the keyword and
-  the dates that it spells, and reaches the site above it and no other.
+  the dates that it spells, and reaches the site above it and no other. A site's name has every
+  word after `site`.
 - Once each line has been read, a calendar is packed exactly when it has one season and at least one
   site, no name is repeated, each line of dates has a site above it and a night in the season, and
   no site is booked twice for one night. The header also limits it to 4,294,967,295 sites.
@@ -87,10 +88,10 @@ and [src/guarantees.stet](src/guarantees.stet) has the rules that span both comm
   any reason but those above, a bad line, or a failure to read or write.
 - No input can make either panic, though both hold their files in memory, which can run out.
 
-The proofs rely on Stet's libraries for dates, SHA-256, CRC-32 and Unicode.
+The proofs rely on Stet's libraries for dates, SHA-256, CRC-32 and Unicode, which includes
+splitting a line into words.
 
 ## What's only tested
-- Splitting a line into words and a comment, and getting a site's name from its line.
 - Which names count as the same.
 - Which single lines are refused. The proofs say that a line which is accepted is read rightly, but
   not that a good one is accepted.

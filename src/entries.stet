@@ -134,7 +134,7 @@ fn parse_line(bytes: [u8]) -> Entry? {
   if words.any(word => word.has_controls()) { fail Problem.control_character }
 
   // A name may have a # in it, as "Cabin #3" does, so only other lines can end with a comment.
-  parts = words_before_comment(text)
+  parts = unicode.words(text.cut('#').0)
   keyword = try parts.first()
   match keyword {
     "season" => :season(parse_nights(keyword, parts[1..]))
@@ -202,15 +202,16 @@ fn looks_like_date(word: Str) -> Bool {
   word.bytes.map(byte => if byte.is_digit() { u8('0') } else { byte }) == "0000-00-00".bytes
 }
 
-// Whether the line has the entry's keyword and dates, and nothing else but a comment. A site line
-// only has to begin with its keyword, so this says nothing about the name.
+// Whether the line has the entry's keyword and dates, and nothing else but a comment. On a site
+// line, every word after the keyword is part of the name.
 spec fn says(line: [u8], entry: Entry) -> Bool {
   opaque
 
   text = line.utf8() else return false
-  words = words_before_comment(text)
+  whole = unicode.words(text)
+  words = unicode.words(text.cut('#').0)
   match entry {
-    :site(_) => unicode.words(text).first() == "site"
+    :site(name) => whole.first() == "site" and name == unicode.nfc_spec(whole[1..].join(" "))
     :season(run) => words.first() == "season" and spell_nights(words[1..], run)
     :open(run) => words.first() == "open" and spell_nights(words[1..], run)
     :closed(run) => words.first() == "closed" and spell_nights(words[1..], run)
@@ -222,7 +223,7 @@ spec fn says_nothing(line: [u8]) -> Bool {
   opaque
 
   line.utf8() is some(text)
-    and (unicode.words(text).size == 0 or words_before_comment(text).size == 0)
+    and (unicode.words(text).size == 0 or unicode.words(text.cut('#').0).size == 0)
 }
 
 spec fn spell_nights(words: [Str], run: Nights) -> Bool {
@@ -238,5 +239,3 @@ spec fn spell_stay(words: [Str], stay: Stay) -> Bool {
     and arrival == date_text(stay.arrival)
     and departure == date_text(stay.departure)
 }
-
-fn words_before_comment(text: Str) -> List<Str> { unicode.words(text.cut('#').0) }

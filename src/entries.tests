@@ -20,6 +20,10 @@ test "a name keeps its #, but not its spacing or the way an accent was typed" {
   expect parse_line("site Cre\u{300}te") == :site("Cr\u{e8}te")
 }
 
+test "a long name keeps its last word, which may be all that tells it from another" {
+  expect parse_line("site Upper Loop Tent Pad 12") == :site("Upper Loop Tent Pad 12")
+}
+
 test "comments, blank lines, CR LF and a byte order mark are passed over" {
   expect read_lines("\u{feff}site A\r\n\r\n  # site B\r\n#site C\r\nsite D")
     == [Line { number: 1, entry: :site("A") }, Line { number: 5, entry: :site("D") }]
