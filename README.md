@@ -62,6 +62,8 @@ and [src/guarantees.stet](src/guarantees.stet) has the rules that span both comm
 - No line is skipped unless it's blank or a comment. Each line of dates is read as the keyword and
   the dates that it spells, and reaches the site above it and no other. A site's name has every
   word after `site`.
+- A comment, a blank line, or a line with the right keywords and dates is only ever refused for
+  the characters that it has, or for a missing name.
 - Once each line has been read, a calendar is packed exactly when it has one season and at least one
   site, no name is repeated, each line of dates has a site above it and a night in the season, and
   no site is booked twice for one night. The header also limits it to 4,294,967,295 sites.
@@ -93,8 +95,7 @@ splitting a line into words.
 
 ## What's only tested
 - Which names count as the same.
-- Which single lines are refused. The proofs say that a line which is accepted is read rightly, but
-  not that a good one is accepted.
+- Which characters a line or a name may have.
 - Reading the command line, the messages, and which exit code each kind of failure gets.
 - The order of the bits in a byte, and that files packed by earlier versions are still read. A
   sample file is compared byte for byte.

@@ -84,6 +84,12 @@ pub fn read_lines(file: [u8]) -> List<Line> {
   // Each line is read once, in order, and none that says something is left out.
   claim if succeeds { are_read_from(result, without_mark(file).line_list()) }
 
+  // It only fails for a line that can't be read, and gives that line's number.
+  claim if fails BadLine(bad) {
+    texts = without_mark(file).line_list()
+    1 <= bad.number <= texts.size and parse_line(texts[bad.number - 1]) fails
+  }
+
   contents = file.strip_prefix(byte_order_mark) else file
   var lines = List<Line>()
   for at, bytes in contents.lines() {
@@ -118,6 +124,11 @@ pub spec fn are_in_order(lines: [Line]) -> Bool {
 fn parse_line(bytes: [u8]) -> Entry? {
   claim if succeeds {
     if result is some(entry) { says(bytes, entry) } else { says_nothing(bytes) }
+  }
+
+  // A line that says something, or nothing, is only ever refused for the characters that it has.
+  claim if fails Problem(problem) and not is_about_characters(problem) {
+    not says_nothing(bytes) and every entry: Entry { not says(bytes, entry) }
   }
 
   text = bytes.utf8() else fail Problem.not_utf8
@@ -171,6 +182,9 @@ pub fn name_key(name: Str) -> Text {
 
 fn parse_nights(keyword: Str, words: [Str]) -> Nights {
   claim if succeeds { spell_nights(words, result) }
+  claim every run: Nights {
+    if spell_nights(words, run) { succeeds }
+  }
 
   (first, last) = match words {
     [date] => (parse_date(date), parse_date(date))
@@ -185,6 +199,9 @@ fn parse_nights(keyword: Str, words: [Str]) -> Nights {
 // A stay has its own word in place of "through", since its second date isn't one of its nights.
 fn parse_stay(words: [Str]) -> Stay {
   claim if succeeds { spell_stay(words, result) }
+  claim every stay: Stay {
+    if spell_stay(words, stay) { succeeds }
+  }
 
   [start, "departs", end] = words else fail Problem.not_a_stay
   arrival = parse_date(start)
@@ -224,6 +241,11 @@ spec fn says_nothing(line: [u8]) -> Bool {
 
   line.utf8() is some(text)
     and (unicode.words(text).size == 0 or unicode.words(text.cut('#').0).size == 0)
+}
+
+spec fn is_about_characters(problem: Problem) -> Bool {
+  problem is :stray_carriage_return | :stray_line_break | :control_character | :no_name
+    | :unprintable_name
 }
 
 spec fn spell_nights(words: [Str], run: Nights) -> Bool {
