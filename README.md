@@ -86,8 +86,9 @@ and [src/guarantees.stet](src/guarantees.stet) has the rules that span both comm
 - `pack` only writes by calling `save`, with the packing of the calendar that it read, and only once
   the system has said that the output isn't that calendar, and it has seen that the output doesn't
   read as any calendar or site index.
-- Once it has started, neither exits with 0 unless it has done that. Neither refuses its files for
-  any reason but those above, a bad line, or a failure to read or write.
+- Once it has started, neither exits with 0 unless it has done that, and `save` never hides a write
+  that failed. Neither refuses its files for any reason but those above, a bad line, or a failure to
+  read or write.
 - No input can make either panic, though both hold their files in memory, which can run out.
 
 The proofs rely on Stet's libraries for dates, SHA-256, CRC-32 and Unicode, which includes

@@ -97,7 +97,15 @@ fn has_calendar(path: Path) -> Bool {
 }
 
 // Replaces the file all at once. It's a function of its own so that claims can name its bytes.
-fn save(to: Path, packed: [u8]) { io.save_or_print(to, add => add(packed)) }
+fn save(to: Path, packed: [u8]) {
+  claim never uses files except [io.save_or_print]
+  claim before io.save_or_print(out, _) { out == to }
+
+  // A write that failed is never passed off as done.
+  claim if succeeds { io.save_or_print returned _ }
+
+  io.save_or_print(to, add => add(packed))
+}
 
 fn unpack(source: cli.File, sites: cli.File) {
   claim never uses files except [files.read]

@@ -1,7 +1,7 @@
 // These tests run the real main on a simulated machine.
 import server/scenarios {
-  CommandResult, check_all_or_nothing, check_concurrent, read_file, read_file_bytes, run_command,
-  write_file,
+  CommandResult, check_all_or_nothing, check_concurrent, main_host, read_file, read_file_bytes,
+  run_command, write_file,
 }
 import ./model
 
@@ -91,6 +91,22 @@ test "a missing file or option is reported" with scenarios {
   with_tool(() => {
     expect run_command("pack none.txt -o out") == refused(2, "none.txt: no such file or folder")
     expect run_command("pack winter.txt").exit_code == 2
+  })
+}
+
+test "a full disk or a forbidden output is reported, and the earlier file is kept" with scenarios {
+  with_tool(() => {
+    write_file("out", "earlier")
+    main_host().edit_disk(disk => { disk.denied = ["out"] })
+    expect run_command("pack winter.txt -o out") == refused(2, "out: access is denied")
+
+    main_host().edit_disk(disk => {
+      disk.denied = []
+      disk.free_bytes = 0
+    })
+
+    expect run_command("pack winter.txt -o out") == refused(2, "out: the disk is full")
+    expect read_file("out") == "earlier"
   })
 }
 
