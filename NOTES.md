@@ -11,6 +11,17 @@ The spec leaves these open. Each says what the program does for now.
   it would show that party's real nights as free.
 - **Should a stay on a night when the site is closed, or isn't open, stop a pack?** It doesn't,
   since a site may have to close after it was booked. The night is simply not free.
+- **Should a stay that departs on the season's first day stop a pack?** It does, like any line with
+  no night in the season. Passing over it would spare staff an edit, but could hide a wrong year.
+- **Should `pack` only replace packed files?** It spares a calendar or an index that it can read,
+  but replaces anything else, even a calendar with a bad line in it. The stricter rule would also
+  refuse a packed file whose start is damaged.
+- **Should a `site` line that looks like a slip be refused?** It isn't. In `site B booked …`, the
+  booking is part of the name and takes up no nights. A comment there is part of the name too, so
+  rewording it changes the layout. And after `# site B`, B's dates belong to the site above.
+- **Are look-alike letters the same name?** No, so a Latin A and a Cyrillic А can be two sites.
+- **Should a season have a longest length?** It has none. If its last year is mistyped as 9027, each
+  site takes 320 kB, in memory and on disk.
 
 ## Rules that must always hold
 1. A site is free on a night exactly when it's open, not closed and not booked. So nobody is
@@ -22,8 +33,8 @@ The spec leaves these open. Each says what the program does for now.
 4. One site's nights are never shown under another's name. If sites have been added, removed or
    reordered, the old file is refused.
 5. A damaged file or a bad date gets a message, and never a crash or a guess.
-6. A pack that fails or is cut short leaves the earlier file as it was, and a pack never writes
-   over the calendar that it reads.
+6. A pack that fails or is cut short leaves the earlier file as it was, or, if only its last step
+   was left, the whole new one. A pack never writes over the calendar that it reads.
 
 ## Other rules that a user would notice
 - Dates may run over the season's edge, and only the nights inside it are packed. A line with no

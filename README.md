@@ -32,6 +32,7 @@ its `site` lines. Only the names and their order count. If they've changed, pack
 | 2 | The command line is wrong, or a file can't be read or written |
 | 3 | The packed file is damaged, or isn't one |
 | 4 | The packed file was made for a different site layout |
+| 141 | The report's reader stopped early, as `head` does |
 
 ## The calendar
 It's UTF-8 text, like [examples/winter.txt](examples/winter.txt). Dates are written as YYYY-MM-DD,
