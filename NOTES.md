@@ -1,27 +1,7 @@
 # Notes
 
 ## Open questions
-The spec leaves these open. Each says what the program does for now.
-
-- **Where is the site index kept?** It's the calendar's own list of sites, in order. So `unpack` is
-  given today's calendar, or a file with just its `site` lines.
-- **Is a renamed site a different layout?** Yes, even if only a letter's case has changed, since a
-  new name can't be told from one site removed and another added.
-- **Should a double booking stop a pack?** It does. If one of the two has a mistyped date, packing
-  it would show that party's real nights as free.
-- **Should a stay on a night when the site is closed, or isn't open, stop a pack?** It doesn't,
-  since a site may have to close after it was booked. The night is simply not free.
-- **Should a stay that departs on the season's first day stop a pack?** It does, like any line with
-  no night in the season. Passing over it would spare staff an edit, but could hide a wrong year.
-- **Should `pack` only replace packed files?** It spares a calendar or an index that it can read,
-  but replaces anything else, even a calendar with a bad line in it. The stricter rule would also
-  refuse a packed file whose start is damaged.
-- **Should a `site` line that looks like a slip be refused?** It isn't. In `site B booked …`, the
-  booking is part of the name and takes up no nights. A comment there is part of the name too, so
-  rewording it changes the layout. And after `# site B`, B's dates belong to the site above.
-- **Are look-alike letters the same name?** No, so a Latin A and a Cyrillic А can be two sites.
-- **Should a season have a longest length?** It has none. If its last year is mistyped as 9027, each
-  site takes 320 kB, in memory and on disk.
+None.
 
 ## Rules that must always hold
 1. A site is free on a night exactly when it's open, not closed and not booked. So nobody is
@@ -38,15 +18,19 @@ The spec leaves these open. Each says what the program does for now.
 
 ## Other rules that a user would notice
 - Dates may run over the season's edge, and only the nights inside it are packed. A line with no
-  night in the season is refused, since it likely has the wrong year.
+  night in the season is refused, since it likely has the wrong year. That includes a stay that
+  departs on the season's first day.
+- A season has no longest length.
 - Two stays at one site can't share a night, even one that's outside the season. Open and closed
-  dates may overlap freely.
+  dates may overlap freely, and a stay may be on a night when the site is closed or isn't open.
 - A stay lasts at least one night.
 - A calendar or an index needs at least one site. The `season` line may be anywhere.
 - Two sites can't have names that differ only in case, or in invisible characters such as a
   zero-width space. A name needs something that can be seen, and can't have control characters.
-- The spacing in a name, and whether an accent was typed as one character or two, don't change the
-  layout. Adding or removing an invisible character does.
+  Look-alike letters, such as a Latin A and a Cyrillic А, make different names.
+- A renamed site is another layout, even if only a letter's case or an invisible character has
+  changed. The spacing in a name, and whether an accent was typed as one character or two, don't
+  change the layout.
 - In an index, every line has to be readable, so that a mistyped `site` line isn't skipped. But its
   dates aren't checked against the season or each other.
 - Only the first mistake that's found is reported.
