@@ -64,6 +64,25 @@ cmp calendar original
 expect_exit 0 pack calendar --out /dev/stdout
 cmp out packed
 
+# A standard stream is added to, so its file may have something in it, unless that's a calendar.
+for stream in /dev/stdout /dev/fd/1 /dev/stderr /dev/fd/2; do
+  echo heading > log
+  "$PROGRAM" pack calendar --out "$stream" >> log 2>&1
+  { echo heading; cat packed; } | cmp - log
+done
+code=0
+"$PROGRAM" pack calendar --out /dev/stdout >> original 2> err || code=$?
+[ "$code" = 2 ]
+cmp calendar original
+
+# A named pipe and a device are written to as they are.
+mkfifo pipe
+timeout 20 cat pipe > piped &
+expect_exit 0 pack calendar --out pipe
+wait $!
+cmp piped packed
+expect_exit 0 pack calendar --out /dev/null
+
 # The longest season has every date there is, and the stays here span a century's missing leap day.
 awk 'BEGIN {
   print "season 0000-01-01 through 9999-12-31"
