@@ -76,6 +76,27 @@ test "a pack never replaces another calendar, or a site index" with scenarios {
   })
 }
 
+fn not_replaced(name: Str) -> CommandResult {
+  refused(2, "{name}: this isn't a packed file, so delete it first if it's really to be replaced")
+}
+
+test "a pack never replaces notes, or a calendar that it can't read" with scenarios {
+  mistyped = """
+    season 2027-12-20 through 2028-03-05
+    site A
+      open 2027-12-20 thru 2028-03-05
+      booked 2027-12-24 departs 2027-12-27
+    """
+  latin_1 = concat(["season 2027-12-20\nsite Cr", [u8(0xe8)], "te\n"])
+  with_tool(() => {
+    for other in [mistyped.bytes, "CAMPGROUND NOTES\nRing the plumber.\n".bytes, latin_1[..]] {
+      write_file("other", other)
+      expect run_command("pack short.txt --out other") == not_replaced("other")
+      expect read_file_bytes("other") == other
+    }
+  })
+}
+
 test "a pack replaces an earlier packed file, even one that's empty or damaged" with scenarios {
   with_winter_packed(() => {
     file = read_file_bytes("winter.camp") else panic("it wasn't packed")
