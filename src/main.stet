@@ -10,6 +10,11 @@ import ./entries
 import ./packed_file
 import ./report
 
+// A save adds to these, and doesn't replace the file that they may be redirected to.
+const standard_streams: List<Text> = [
+  "/dev/stdout", "/dev/fd/1", "/proc/self/fd/1", "/dev/stderr", "/dev/fd/2", "/proc/self/fd/2",
+]
+
 // Packs a campsite calendar into one bit per site per night, and unpacks it again.
 type Command =
   | pack(calendar: cli.File, Pack)  // pack a text calendar
@@ -52,11 +57,19 @@ fn pack(source: cli.File, out: cli.File) {
       }
   }
 
-  // However its input arrives, it only replaces what it has seen not to be a calendar or an index.
+  // It never replaces a file that has anything in it, unless that begins as a packed file does.
+  // Nor does it add to a calendar or an index, by way of a standard stream.
   claim before save(to, _) {
     (any io.stat(at) returned found {
       at == to and not (found is some(stat) and stat.kind == :file and stat.size > 0)
-    }) or any io.read(at, _) returned earlier { at == to and calendar.read_index(earlier) fails }
+    })
+      or if standard_streams.has(out.text()) {
+        any io.read(at, _) returned earlier { at == to and calendar.read_index(earlier) fails }
+      } else {
+        every earlier: List<u8> {
+          if io.holds(to.display(), earlier) { earlier.starts_with("CAMP\u{1}") }
+        }
+      }
   }
 
   claim if succeeds { save returned _ }
