@@ -1,7 +1,11 @@
 # Notes
 
 ## Open questions
-None.
+Each says what the program does for now.
+
+- **Does rule 7 cover a file that standard output is redirected to?** It doesn't, since the shell
+  chose where those bytes go. So `--out /dev/stdout >> FILE` adds to any file but a calendar or a
+  site index, and with `1<> FILE` it writes over the start of one.
 
 ## Rules that must always hold
 1. A site is free on a night exactly when it's open, not closed and not booked. So nobody is
@@ -15,6 +19,7 @@ None.
 5. A damaged file or a bad date gets a message, and never a crash or a guess.
 6. A pack that fails or is cut short leaves the earlier file as it was, or, if only its last step
    was left, the whole new one. A pack never writes over the calendar that it reads.
+7. A pack never replaces a file that has anything in it, unless it begins as a packed file does.
 
 ## Other rules that a user would notice
 - Dates may run over the season's edge, and only the nights inside it are packed. A line with no
@@ -38,7 +43,8 @@ None.
   refused. So is any other line break in the middle of a line, such as a form feed or U+2028, since
   it could hide a booking in a comment. So is any other control character but a tab, even in a
   comment, since it's a sign of damage.
-- `pack` refuses an output that reads as a calendar or a site index, or that it can't read to find
-  out. It replaces any other file without asking.
+- `pack` refuses an existing output that it can't read to find out what it is.
+- Standard output and standard error are known by their names in /dev and /proc/self/fd. Any other
+  link to one counts as the file that it leads to.
 - A file that's both damaged and for another layout is reported as damaged. A refused file prints
   no nights at all.

@@ -26,10 +26,14 @@ The last command prints each site's free nights. Both ends of a range are free.
 A packed file has no names, so `--sites` gives the site index: today's calendar, or a file with just
 its `site` lines. Only the names and their order count. If they've changed, pack the calendar again.
 
+`pack` only replaces a file that's empty, or that begins with the five bytes that every packed file
+does: `CAMP` and the format's version, 1. The rest may be damaged, or be for another season or
+layout. To replace any other file, delete it first.
+
 | Exit code | Meaning |
 |-|-|
 | 1 | The calendar or the index has a mistake |
-| 2 | The command line is wrong, or a file can't be read or written |
+| 2 | The command line is wrong, or a file can't be read, written or replaced |
 | 3 | The packed file is damaged, or isn't one |
 | 4 | The packed file was made for a different site layout |
 | 141 | The report's reader stopped early, as `head` does |
@@ -85,8 +89,10 @@ and [src/guarantees.stet](src/guarantees.stet) has the rules that span both comm
 - `unpack` prints the report for the two files that it read, byte for byte, with each site's ranges
   under that site's name. If it refuses them, it prints no nights. It never changes a file.
 - `pack` only writes by calling `save`, with the packing of the calendar that it read, and only once
-  the system has said that the output isn't that calendar, and it has seen that the output doesn't
-  read as any calendar or site index.
+  the system has said that the output isn't that calendar.
+- If the output is a file with anything in it, `pack` only saves once it has seen that the file
+  begins as a packed one does, or, for a standard stream, that it isn't a calendar or a site index.
+  Another program could still change the file between that look and the save.
 - Once it has started, neither exits with 0 unless it has done that, and `save` never hides a write
   that failed. Neither refuses its files for any reason but those above, a bad line, or a failure to
   read or write.
@@ -104,6 +110,7 @@ splitting a line into words.
 - That `save` writes those bytes, and leaves the old file or the new one after a kill, a power cut,
   a failing disk or another pack at the same time.
 - That the calendar is recognized under another name, such as a link.
+- Which names are standard streams, and that `save` adds to those.
 
 Both commands are also compared with a separate model, which does its own date arithmetic, around
 the turn of the year, leap days and the year 2100.

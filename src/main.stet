@@ -7,7 +7,7 @@ import system
 import ./calendar
 import ./convert
 import ./entries
-import ./packed_file
+import ./packed_file { signature }
 import ./report
 
 // A save adds to these, and doesn't replace the file that they may be redirected to.
@@ -60,9 +60,7 @@ fn pack(source: cli.File, out: cli.File) {
   // It never replaces a file that has anything in it, unless that begins as a packed file does.
   // Nor does it add to a calendar or an index, by way of a standard stream.
   claim before save(to, _) {
-    (any io.stat(at) returned found {
-      at == to and not (found is some(stat) and stat.kind == :file and stat.size > 0)
-    })
+    (any io.stat(at) returned found { at == to and not is_filled_file(found) })
       or if standard_streams.has(out.text()) {
         any io.read(at, _) returned earlier { at == to and calendar.read_index(earlier) fails }
       } else {
@@ -74,12 +72,11 @@ fn pack(source: cli.File, out: cli.File) {
 
   claim if succeeds { save returned _ }
 
-  // A good calendar is only refused if the output would replace it, or another.
+  // A good calendar is only refused for what's in the output.
   claim if fails Refusal(_) {
-    io.is_same_file returned true or any io.read(from, _) returned text {
-      (from == source.path() and convert.pack(text) fails)
-        or (from == out.path() and calendar.read_index(text) succeeds)
-    }
+    io.is_same_file returned true
+      or check_output(out) failed Refusal(_)
+      or any io.read(from, _) returned text { from == source.path() and convert.pack(text) fails }
   }
 
   // A packed file has no names or bookings, so the calendar couldn't be recovered from it.
@@ -90,23 +87,49 @@ fn pack(source: cli.File, out: cli.File) {
   text = io.read(source.path())
   packed = convert.pack(text) catch e { fail refusal(:bad_calendar, source, "{e}") }
 
-  // The calendar may have come through a pipe, or the output may be another season's.
-  if has_calendar(out.path()) {
-    fail refusal(:cannot_run, out, "the packed file would replace a calendar or a site index")
-  }
-
+  check_output(out)
   save(out.path(), packed)
 }
 
-// Whether there's a file here that lists sites, as every calendar does.
-fn has_calendar(path: Path) -> Bool {
-  // Reading a pipe or a terminal would wait, and the empty file of a `>` may not be ours to read.
-  stat = io.stat(path) else return false
-  if stat.kind != :file or stat.size == 0 { return false }
+spec fn is_filled_file(found: io.Stat?) -> Bool {
+  found is some(stat) and stat.kind == :file and stat.size != 0
+}
 
-  contents = io.read(path)
-  _ = calendar.read_index(contents) catch _ { return false }
-  true
+// Refuses an output that has something in it which saving there would spoil.
+fn check_output(out: cli.File) {
+  claim never uses files except [files.read]
+
+  // It never refuses a new file, an empty one, a pipe or a device, or one that was packed before.
+  claim if fails Refusal(_) {
+    (any io.stat(at) returned found { at == out.path() and is_filled_file(found) })
+      and if standard_streams.has(out.text()) {
+        any io.read(at, _) returned earlier {
+          at == out.path() and calendar.read_index(earlier) succeeds
+        }
+      } else {
+        every earlier: List<u8> {
+          if io.holds(out.path().display(), earlier) { not earlier.starts_with("CAMP\u{1}") }
+        }
+      }
+  }
+
+  // Reading a pipe or a terminal would wait, and the empty file of a `>` may not be ours to read.
+  stat = io.stat(out.path()) else return
+  if stat.kind != :file or stat.size == 0 { return }
+
+  if standard_streams.has(out.text()) {
+    contents = io.read(out.path())
+    _ = calendar.read_index(contents) catch _ { return }
+    fail refusal(:cannot_run, out, "the packed file would replace a calendar or a site index")
+  }
+
+  if io.open(out.path()).read_exact(0, signature.size) != signature {
+    fail refusal(
+      :cannot_run,
+      out,
+      "this isn't a packed file, so delete it first if it's really to be replaced",
+    )
+  }
 }
 
 // Replaces the file all at once. It's a function of its own so that claims can name its bytes.

@@ -24,6 +24,9 @@ const winter = """
 
 const one_night = "season 2027-07-04\nsite A\nopen 2027-07-04"
 
+// A damaged packed file, which a pack may replace.
+const cut_short = "CAMP\u{1}cut short"
+
 fn with_tool(scene: fn()) {
   scenarios.run(
     main,
@@ -37,6 +40,10 @@ fn refused(exit_code: u8, message: Str) -> CommandResult {
   CommandResult { exit_code, stderr: "campbits: {message}\n" }
 }
 
+fn not_replaced(name: Str) -> CommandResult {
+  refused(2, "{name}: this isn't a packed file, so delete it first if it's really to be replaced")
+}
+
 test "a packed file takes one bit per site per night, and 53 bytes more" with scenarios {
   with_tool(() => {
     expect run_command("pack winter.txt --out winter.camp") == CommandResult {}
@@ -46,14 +53,14 @@ test "a packed file takes one bit per site per night, and 53 bytes more" with sc
 
 test "a bad calendar is explained, and the earlier file is kept" with scenarios {
   with_tool(() => {
-    write_file("out", "earlier")
+    write_file("out", cut_short)
     write_file("bad.txt", "{one_night}\nclosed 2027-02-29")
     expect run_command("pack bad.txt -o out")
       == refused(1, "bad.txt: line 4: there's no such date as 2027-02-29")
     write_file("bad.txt", "{one_night}\nsite A")
     expect run_command("pack bad.txt -o out")
       == refused(1, "bad.txt: line 4: this site is already listed on line 2")
-    expect read_file("out") == "earlier"
+    expect read_file("out") == cut_short
   })
 }
 
@@ -69,15 +76,10 @@ test "a pack never replaces another calendar, or a site index" with scenarios {
   with_tool(() => {
     for other in [winter, one_night, "site A\nsite B"] {
       write_file("other", other)
-      expect run_command("pack winter.txt -o other")
-        == refused(2, "other: the packed file would replace a calendar or a site index")
+      expect run_command("pack winter.txt -o other") == not_replaced("other")
       expect read_file("other") == other
     }
   })
-}
-
-fn not_replaced(name: Str) -> CommandResult {
-  refused(2, "{name}: this isn't a packed file, so delete it first if it's really to be replaced")
 }
 
 test "a pack never replaces notes, or a calendar that it can't read" with scenarios {
@@ -100,10 +102,24 @@ test "a pack never replaces notes, or a calendar that it can't read" with scenar
 test "a pack replaces an earlier packed file, even one that's empty or damaged" with scenarios {
   with_winter_packed(() => {
     file = read_file_bytes("winter.camp") else panic("it wasn't packed")
-    for earlier in [file[..], file[..0], file[..60], file[1..]] {
+    for earlier in [file[..], file[..0], file[..5], file[..60], cut_short.bytes] {
       write_file("out", earlier)
       expect run_command("pack short.txt -o out") == CommandResult {}
       expect run_command("unpack out -s short.txt").exit_code == 0
+    }
+  })
+}
+
+test "a pack spares a packed file whose first five bytes are damaged or cut short" with scenarios {
+  with_winter_packed(() => {
+    file = read_file_bytes("winter.camp") else panic("it wasn't packed")
+    at = each(0..5)
+    var changed = copy file
+    changed[at] += 1
+    for earlier in [changed[..], file[at + 1..], file[..max(at, 1)]] {
+      write_file("out", earlier)
+      expect run_command("pack short.txt -o out") == not_replaced("out")
+      expect read_file_bytes("out") == earlier
     }
   })
 }
@@ -117,7 +133,7 @@ test "a missing file or option is reported" with scenarios {
 
 test "a full disk or a forbidden output is reported, and the earlier file is kept" with scenarios {
   with_tool(() => {
-    write_file("out", "earlier")
+    write_file("out", cut_short)
     main_host().edit_disk(disk => { disk.denied = ["out"] })
     expect run_command("pack winter.txt -o out") == refused(2, "out: access is denied")
 
@@ -127,7 +143,7 @@ test "a full disk or a forbidden output is reported, and the earlier file is kep
     })
 
     expect run_command("pack winter.txt -o out") == refused(2, "out: the disk is full")
-    expect read_file("out") == "earlier"
+    expect read_file("out") == cut_short
   })
 }
 

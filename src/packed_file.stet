@@ -17,6 +17,9 @@ import ./site_index { fingerprint, fingerprint_size }
 const magic = "CAMP"
 const version = 1
 
+// What every packed file begins with.
+pub const signature: List<u8> = concat([magic, [u8(version)]])
+
 const version_at = 4
 const first_night_at = 5
 const last_night_at = 9

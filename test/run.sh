@@ -59,6 +59,15 @@ cmp calendar original
 cat calendar | expect_exit 2 pack /dev/stdin --out calendar
 cmp calendar original
 
+# Any other file is safe as well, behind a link, or while standard output is redirected to it.
+echo 'Ring the plumber.' > notes
+ln -s notes link
+expect_exit 2 pack calendar --out link
+code=0
+"$PROGRAM" pack calendar --out notes >> notes 2> err || code=$?
+[ "$code" = 2 ]
+[ "$(cat notes)" = 'Ring the plumber.' ]
+
 # An output that's a stream is written to, and isn't waited on in search of a calendar.
 "$PROGRAM" pack calendar --out /dev/stdout | cmp - packed
 expect_exit 0 pack calendar --out /dev/stdout
