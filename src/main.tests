@@ -64,6 +64,22 @@ test "a bad calendar is explained, and the earlier file is kept" with scenarios 
   })
 }
 
+test "a booking that has been joined on to its site's line is refused" with scenarios {
+  joined = """
+    season 2027-07-01 through 2027-07-10
+    site B booked 2027-07-03 departs 2027-07-06
+      open 2027-07-01 through 2027-07-10
+    """
+  with_tool(() => {
+    write_file("summer.txt", joined)
+    expect run_command("pack summer.txt --out summer.camp") == refused(
+      1,
+      "summer.txt: line 2: this site's name has a date in it, but dates belong on a line of their own",
+    )
+    expect read_file_bytes("summer.camp") is none
+  })
+}
+
 test "a pack never replaces its own calendar" with scenarios {
   with_tool(() => {
     expect run_command("pack winter.txt -o ./winter.txt")
