@@ -2,7 +2,7 @@
 // main.stet say that the commands save and print just what `pack` and `unpack` return here.
 import ./convert { pack, unpack }
 import ./entries { Line, read_lines }
-import ./nights { Nights, Stay }
+import ./nights { Night, Nights, Stay, date_text }
 import ./site_index { digest_of }
 import ./written
 
@@ -66,6 +66,16 @@ pub proof fn no_booked_night_is_offered(text: [u8], index_text: [u8], at: Size) 
     prove 0 <= site < written.site_count(lines)
     every_night_is_preserved(text, index_text, site)
     free_nights_miss_stay(unpacked.free.free_runs(site), unpacked.free.season, lines, at, stay)
+  }
+}
+
+// No booking or closure is lost in a site's name, where its dates would count for nothing.
+pub proof fn no_date_hides_in_a_name(text: [u8], at: Size, start: Size, night: Night) {
+  claim if read_lines(text) returns lines
+      and lines.get(at)?.entry is some(:site(name))
+      and name.bytes.slice(start, start + 10) is some(piece)
+      and piece == date_text(night) {
+    pack(text) fails
   }
 }
 
