@@ -6,6 +6,9 @@ Each says what the program does for now.
 - **Does rule 7 cover a file that standard output is redirected to?** It doesn't, since the shell
   chose where those bytes go. So `--out /dev/stdout >> FILE` adds to any file but a calendar or a
   site index, and with `1<> FILE` it writes over the start of one.
+- **Should a booking that's been joined on to a comment be refused?** It isn't, so in
+  `open 2027-07-01 # July booked 2027-07-01 departs 2027-07-02` it takes up no nights. It can't be
+  told from a canceled one, and such a calendar has always packed.
 
 ## Rules that must always hold
 1. A site is free on a night exactly when it's open, not closed and not booked. So nobody is

@@ -55,6 +55,10 @@ A site is free when it's open, not closed and not booked, whatever the order of 
 Indentation and blank lines don't matter. `#` begins a comment, except on a `site` line, where it's
 part of the name.
 
+`pack` refuses a name that has the shape of a date anywhere in it, whether or not that day exists,
+since it's a sign that two lines have been joined. `Lot 2027-07` and `Open Meadow` are good names.
+`unpack` takes such a name in an index.
+
 ## The packed file
 It has a 49-byte header with the season, the number of sites and a SHA-256 fingerprint of the index,
 then the bits, and then a CRC-32. [src/packed_file.stet](src/packed_file.stet) has the layout.
@@ -70,9 +74,10 @@ and [src/guarantees.stet](src/guarantees.stet) has the rules that span both comm
 - A comment, a blank line, or a line with the right keywords and dates is only ever refused for
   the characters that it has, or for a missing name.
 - Once each line has been read, a calendar is packed exactly when it has one season and at least one
-  site, no name is repeated, each line of dates has a site above it and a night in the season, and
-  no site is booked twice for one night. The header also limits it to 4,294,967,295 sites.
-- `pack` and `unpack` get the same site index from the same calendar.
+  site, no name is repeated or has the shape of a date in it, each line of dates has a site above it
+  and a night in the season, and no site is booked twice for one night. The header also limits it to
+  4,294,967,295 sites.
+- If `pack` takes a calendar, `unpack` gets the same site index from it.
 
 **Packing and unpacking**
 - Each site gets back exactly the nights of the season on which it's open, not closed and not

@@ -23,6 +23,7 @@ pub type Mistake =
   | too_many_sites
   | second_season(line: Int, earlier_line: Int)
   | repeated_site(line: Int, earlier_line: Int)
+  | date_in_name(line: Int)
   | dates_without_site(line: Int)
   | outside_season(line: Int, season: Nights)
   | double_booking(site: Text, night: Night)
@@ -35,6 +36,8 @@ Mistake is Shown {
       :too_many_sites => "a packed file can't hold more than {max_sites.with_commas()} sites"
       :second_season(line, earlier) => "line {line}: the season was already given on line {earlier}"
       :repeated_site(line, earlier) => "line {line}: this site is already listed on line {earlier}"
+      :date_in_name(line) =>
+        "line {line}: this site's name has a date in it, but dates belong on a line of their own"
       :dates_without_site(line) => "line {line}: these dates need a site line above them"
       :outside_season(line, season) =>
         "line {line}: none of these nights is in the season, {season}"
@@ -68,6 +71,7 @@ fn assemble(lines: [Line]) -> Calendar {
   // Each line of dates reaches the site above it, and no other.
   claim if succeeds { are_sites_of(result.sites, lines) }
 
+  check_names_have_no_dates(lines)
   season = find_season(lines)
   check_site_names(lines)
 
@@ -171,6 +175,17 @@ fn check_site_names(lines: [Line]) {
     :site(name) = line.entry else continue
     earlier = first_lines.get_or_insert(name_key(name), line.number)
     if earlier != line.number { fail Mistake.repeated_site(line.number, earlier) }
+  }
+}
+
+// A date in a name is a sign that two lines have been joined, and that the second has been lost.
+fn check_names_have_no_dates(lines: [Line]) {
+  claim fails == written.has_date_in_a_name(lines)
+
+  for line in lines {
+    if line.entry is :site(name) and entries.has_date(name) {
+      fail Mistake.date_in_name(line.number)
+    }
   }
 }
 

@@ -71,6 +71,38 @@ test "no invisible character makes a name, or tells two sites apart" {
   }
 }
 
+test "a name can't have the shape of a date anywhere in it, though an index may" {
+  date = each("2027-07-03", "2027-02-30", "0000-00-00", "9999-99-99")
+  name = "{each("", "B ", "Cr\u{e8}te", "B # since ", "1", "2027-")}{date}{each("", "1", " A")}"
+  text = "{july}site A\nsite {name}"
+  expect read(text) fails Mistake.date_in_name(3)
+  expect read_index(text) == ["A", name]
+}
+
+test "a name may have a keyword, or something that's nearly a date" {
+  name = each(
+    "Lot 2027-07",
+    "Open Meadow",
+    "B booked",
+    "2027-07-3",
+    "027-07-03",
+    "2027-7-03",
+    "2027/07/03",
+    "2027-07 -03",
+    "2027-O7-03",
+    "2027-007-03",
+    "2027-07-0\u{663}",
+    "2027\u{2013}07\u{2013}03",
+  )
+  expect read("{july}site {name}").index() == [name]
+}
+
+test "any line of dates that's joined on to a site's is refused for that" {
+  line =
+    each(july[..], "open 2027-07-04", "closed 2027-07-04", "booked 2027-07-03 departs 2027-07-06")
+  expect read("site B{each("", " ", "\t")}{line}") fails Mistake.date_in_name(1)
+}
+
 test "dates above the first site are refused" {
   expect mistake_in("{july}closed 2027-07-04\nsite A")
     == "line 2: these dates need a site line above them"

@@ -215,8 +215,15 @@ fn parse_date(word: Str) -> Night {
   fail if looks_like_date(word) { Problem.no_such_date(word) } else { Problem.not_a_date(word) }
 }
 
-fn looks_like_date(word: Str) -> Bool {
-  word.bytes.map(byte => if byte.is_digit() { u8('0') } else { byte }) == "0000-00-00".bytes
+const date_shape = "0000-00-00"
+
+fn looks_like_date(word: Str) -> Bool { shape_of(word) == date_shape.bytes }
+
+// Whether any part of the text looks like a date, even if there's no such day.
+pub fn has_date(text: Str) -> Bool { shape_of(text).contains(date_shape) }
+
+fn shape_of(text: Str) -> List<u8> {
+  text.bytes.map(byte => if byte.is_digit() { u8('0') } else { byte })
 }
 
 // Whether the line has the entry's keyword and dates, and nothing else but a comment. On a site

@@ -77,6 +77,10 @@ pub proof fn no_date_hides_in_a_name(text: [u8], at: Size, start: Size, night: N
       and piece == date_text(night) {
     pack(text) fails
   }
+
+  if read_lines(text) returns lines and at < lines.size and lines[at].entry is :site(name) {
+    written.a_date_has_that_shape(name.bytes, start, night)
+  }
 }
 
 // Whether the runs have just the nights of the season on which the lines leave that site free.

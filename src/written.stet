@@ -1,8 +1,9 @@
 // What a calendar's lines say, as a person would read them. Only claims use this.
 part proofs/written
 
+import time
 import ./entries { Entry, Line, name_key }
-import ./nights { Nights, Stay, parties_on }
+import ./nights { Night, Nights, Stay, date_text, parties_on }
 
 pub spec fn seasons(lines: [Line]) -> [Nights] {
   lines.flat_map(line => if line.entry is :season(season) { [season] } else { [] })
@@ -41,7 +42,9 @@ pub spec fn stays(said: [Entry]) -> [Stay] {
 }
 
 // Whether the lines make a calendar, by the rules in NOTES.md.
-pub spec fn is_calendar(lines: [Line]) -> Bool { is_index(lines) and has_sound_dates(lines) }
+pub spec fn is_calendar(lines: [Line]) -> Bool {
+  is_index(lines) and has_sound_dates(lines) and not has_date_in_a_name(lines)
+}
 
 pub spec fn has_sound_dates(lines: [Line]) -> Bool {
   [season] = seasons(lines) else return false
@@ -66,6 +69,19 @@ pub spec fn repeats_a_name(lines: [Line]) -> Bool {
         and lines[later].entry is :site(other)
         and name_key(one) == name_key(other)
     }
+  }
+}
+
+pub spec fn has_date_in_a_name(lines: [Line]) -> Bool {
+  any line in lines {
+    line.entry is :site(name) and any at in 0..name.size { has_date_at(name.bytes, at) }
+  }
+}
+
+// Whether four digits, a hyphen, two digits, a hyphen and two digits begin there.
+pub spec fn has_date_at(name: [u8], at: Int) -> Bool {
+  0 <= at and at + 10 <= name.size and every place in 0..10 {
+    if place == 4 or place == 7 { name[at + place] == '-' } else { '0' <= name[at + place] <= '9' }
   }
 }
 

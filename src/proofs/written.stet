@@ -1,4 +1,4 @@
-// Lemmas that tie a line's position in the text to what's under each site.
+// Lemmas that tie a line's position in the text to what's under each site, and a date to its shape.
 part of written
 
 pub proof fn sound_dates_have_no_clash(lines: [Line]) {
@@ -50,4 +50,11 @@ pub proof fn stay_is_under_its_site(lines: [Line], at: Size, stay: Stay) {
   claim stays(under(lines, site_count(lines[..at]) - 1)).has(stay)
 
   if at < lines.size - 1 { stay_is_under_its_site(lines[..lines.size - 1], at, stay) }
+}
+
+pub proof fn a_date_has_that_shape(name: [u8], at: Size, night: Night) {
+  claim if at + 10 <= name.size and name[at..at + 10] == date_text(night) { has_date_at(name, at) }
+
+  time.date_text_round_trip(time.date_of_epoch_day(night), date_text(night))
+  prove has_date_at(date_text(night), 0)
 }
