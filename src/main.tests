@@ -80,6 +80,27 @@ test "a booking that has been joined on to its site's line is refused" with scen
   })
 }
 
+fn dates_left_behind(file: Str, line: Int) -> CommandResult {
+  refused(
+    1,
+    "{file}: line {line}: this comment looks like a site that's switched off, but dates follow it: "
+      + "put # before those dates too, or reword the comment",
+  )
+}
+
+test "the dates of a site that's switched off don't go to the site above" with scenarios {
+  start = "season 2027-07-01 through 2027-07-10\nsite A\n  open 2027-07-01 through 2027-07-03\n"
+  open = "  open 2027-07-01 through 2027-07-10\n"
+  booked = "  booked 2027-07-03 departs 2027-07-06\n"
+  with_tool(() => {
+    for rest in ["# site B\n{open}", "  ##site B\n# {open}\n{booked}site C\n"] {
+      write_file("summer.txt", start + rest)
+      expect run_command("pack summer.txt --out summer.camp") == dates_left_behind("summer.txt", 4)
+      expect read_file_bytes("summer.camp") is none
+    }
+  })
+}
+
 test "a pack never replaces its own calendar" with scenarios {
   with_tool(() => {
     expect run_command("pack winter.txt -o ./winter.txt")
