@@ -307,3 +307,23 @@ test "packing and unpacking matches the model" (
     expect run_command("unpack packed -s calendar") == CommandResult { stdout: expected }
   })
 }
+
+test "switching a site off never changes another's nights" (
+  start: model.Start,
+  season: model.Span,
+  first: List<model.Dates>,
+  others: model.Listings,
+) with scenarios {
+  (text, outcome) = model.calendar_with_sites_off(start, season, first, others)
+  with_tool(() => {
+    write_file("calendar", text)
+    packing = run_command("pack calendar -o packed")
+    match outcome {
+      :blamed(line) => expect packing == dates_left_behind("calendar", line)
+      :report(expected) => {
+        expect packing == CommandResult {}
+        expect run_command("unpack packed -s calendar") == CommandResult { stdout: expected }
+      }
+    }
+  })
+}

@@ -99,3 +99,48 @@ pub fn calendar_and_report(start: Start, season: Span, sites: Sites) -> (Text, T
 
   (calendar, report)
 }
+
+// Ways to comment out a line.
+pub table Marks | text: Str {
+  spaced        | "# "
+  tight         | "#"
+  indented      | "  ##"
+  mixed         | "\u{a0}# #\t"
+}
+
+// A site that may be switched off, along with its dates, of which one line may have been missed.
+pub data Listing { dates: List<Dates>, marks: Marks?, missed: Offset? }
+
+pub type Listings = List<Listing> where it.size <= 6
+
+// Either what unpacking should print, or the line that packing should blame.
+pub type Outcome = report(Text) | blamed(line: Int)
+
+// Returns a calendar's text, and what should come of it. A site that's switched off has no effect
+// on the others, or else the pack stops.
+pub fn calendar_with_sites_off(
+  start: Start,
+  season: Span,
+  first: List<Dates>,
+  others: Listings,
+) -> (Text, Outcome) {
+  var (calendar, report) = calendar_and_report(start, season, [first])
+  var blamed = List<Int>()
+  for at, site in others {
+    lines = acceptable(site.dates, season)
+    marks = site.marks?.text else ""
+    calendar.add("{marks}site Lot {at}\n")
+    site_line = calendar.count("\n")
+    for place, line in lines {
+      is_missed = site.marks is not none and site.missed is some(n) and n % lines.size == place
+      if is_missed { blamed.push(site_line) } else { calendar.add(marks) }
+      calendar.add(line_text(start, line))
+    }
+
+    if site.marks is none {
+      report.add("\nsite Lot {at}\n{free_text(start, season, lines)}")
+    }
+  }
+
+  (calendar, if blamed.first() is some(line) { :blamed(line) } else { :report(report) })
+}
