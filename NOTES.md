@@ -41,7 +41,8 @@ Each says what the program does for now.
   change the layout.
 - In an index, every line has to be readable, so that a mistyped `site` line isn't skipped. But its
   dates aren't checked against the season or each other.
-- Only the first mistake that's found is reported.
+- Only the first mistake that's found is reported. If dates are left below several switched-off
+  sites, the message gives the nearest one's line.
 - Lines may end in LF or CR LF, and the file may begin with a byte order mark. A CR by itself is
   refused. So is any other line break in the middle of a line, such as a form feed or U+2028, since
   it could hide a booking in a comment. So is any other control character but a tab, even in a

@@ -57,7 +57,19 @@ part of the name.
 
 `pack` refuses a name that has the shape of a date anywhere in it, whether or not that day exists,
 since it's a sign that two lines have been joined. `Lot 2027-07` and `Open Meadow` are good names.
-`unpack` takes such a name in an index.
+
+To switch a site off, put `#` before its line and before each of its dates. A line counts as a
+switched-off site if it starts with `#`, after any indentation, and what follows its leading `#`
+marks and spaces is the word `site`, in lower case, and at least one more word. `pack` refuses an
+`open`, `closed` or `booked` line that comes after one with no real `site` line between them, since
+those dates would go to the site above.
+
+That rule can't tell for sure what a comment means. It refuses `# site flooded` above a closure, so
+write `# Site flooded`, or put the comment at the end of the dates. And it misses a site line that's
+been deleted, or changed in another way, as to `# Site B` or `# old site B`. Those dates still go to
+the site above.
+
+Only `pack` makes these two refusals. `unpack` takes an index with either slip in it.
 
 ## The packed file
 It has a 49-byte header with the season, the number of sites and a SHA-256 fingerprint of the index,
@@ -75,8 +87,8 @@ and [src/guarantees.stet](src/guarantees.stet) has the rules that span both comm
   the characters that it has, or for a missing name.
 - Once each line has been read, a calendar is packed exactly when it has one season and at least one
   site, no name is repeated or has the shape of a date in it, each line of dates has a site above it
-  and a night in the season, and no site is booked twice for one night. The header also limits it to
-  4,294,967,295 sites.
+  and a night in the season, no dates are left below a switched-off site, and no site is booked
+  twice for one night. The header also limits it to 4,294,967,295 sites.
 - If `pack` takes a calendar, `unpack` gets the same site index from it.
 
 **Packing and unpacking**
@@ -107,7 +119,7 @@ The proofs rely on Stet's libraries for dates, SHA-256, CRC-32 and Unicode, whic
 splitting a line into words.
 
 ## What's only tested
-- Which names count as the same.
+- Which names count as the same, and which comments count as switched-off sites.
 - Which characters a line or a name may have.
 - Reading the command line, the messages, and which exit code each kind of failure gets.
 - The order of the bits in a byte, and that files packed by earlier versions are still read. A

@@ -24,6 +24,7 @@ pub type Mistake =
   | second_season(line: Int, earlier_line: Int)
   | repeated_site(line: Int, earlier_line: Int)
   | date_in_name(line: Int)
+  | dates_left_behind(comment_line: Int)
   | dates_without_site(line: Int)
   | outside_season(line: Int, season: Nights)
   | double_booking(site: Text, night: Night)
@@ -38,6 +39,9 @@ Mistake is Shown {
       :repeated_site(line, earlier) => "line {line}: this site is already listed on line {earlier}"
       :date_in_name(line) =>
         "line {line}: this site's name has a date in it, but dates belong on a line of their own"
+      :dates_left_behind(line) =>
+        "line {line}: this comment looks like a site that's switched off, but dates follow it: "
+          + "put # before those dates too, or reword the comment"
       :dates_without_site(line) => "line {line}: these dates need a site line above them"
       :outside_season(line, season) =>
         "line {line}: none of these nights is in the season, {season}"
@@ -71,7 +75,10 @@ fn assemble(lines: [Line]) -> Calendar {
   // Each line of dates reaches the site above it, and no other.
   claim if succeeds { are_sites_of(result.sites, lines) }
 
+  // These come first, since either slip can cause other mistakes, whose messages would mislead.
   check_names_have_no_dates(lines)
+  check_no_dates_are_left_behind(lines)
+
   season = find_season(lines)
   check_site_names(lines)
 
@@ -83,7 +90,7 @@ fn assemble(lines: [Line]) -> Calendar {
     }
 
     match line.entry {
-      :season(_) => {}
+      :season(_) | :switched_off_site => {}
       :site(name) => sites.push(Site { name })
       :open(run) => site_above(edit sites, line).open.push(run)
       :closed(run) => site_above(edit sites, line).closed.push(run)
@@ -185,6 +192,25 @@ fn check_names_have_no_dates(lines: [Line]) {
   for line in lines {
     if line.entry is :site(name) and entries.has_date(name) {
       fail Mistake.date_in_name(line.number)
+    }
+  }
+}
+
+// The dates of a site that's switched off would otherwise go to the site above it.
+fn check_no_dates_are_left_behind(lines: [Line]) {
+  claim fails == written.leaves_dates_behind(lines)
+
+  var comment_line: Int? = none
+  for at, line in lines {
+    invariant (comment_line is not none) == written.is_below_switched_off_site(lines, at)
+
+    match line.entry {
+      :season(_) => {}
+      :site(_) => comment_line = none
+      :switched_off_site => comment_line = line.number
+      :open(_) | :closed(_) | :booked(_) => if comment_line is some(number) {
+        fail Mistake.dates_left_behind(number)
+      }
     }
   }
 }

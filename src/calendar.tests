@@ -103,6 +103,26 @@ test "any line of dates that's joined on to a site's is refused for that" {
   expect read("site B{each("", " ", "\t")}{line}") fails Mistake.date_in_name(1)
 }
 
+test "dates below a switched-off site are refused, though an index may have them" {
+  between = each("", "\n# Flooded\n", "# open 2027-07-04\n", july[..])
+  line = each("open 2027-07-04", "closed 2027-07-04", "booked 2027-07-03 departs 2027-07-06")
+  text = "{july}site A\n# site flooded\n{between}{line}\nsite C"
+  expect read(text) fails Mistake.dates_left_behind(3)
+  expect read_index(text) == ["A", "C"]
+}
+
+test "the nearest switched-off site is blamed, and not the mistakes that it causes" {
+  booking = "booked 2027-07-04 departs 2027-07-06\n"
+  expect read("{july}site A\n{booking}# site B\n{booking}") fails Mistake.dates_left_behind(4)
+  expect read("\u{feff}# site B\r\n{july}{booking}") fails Mistake.dates_left_behind(1)
+  expect read("{july}site A\n# site B\n# site C\n{booking}") fails Mistake.dates_left_behind(4)
+}
+
+test "a switched-off site with no dates left changes nothing" {
+  site = "site A\nopen 2027-07-04\n"
+  expect read("# site B\n{july}{site}# site C\n# open 2027-07-05") == read("{july}{site}")
+}
+
 test "dates above the first site are refused" {
   expect mistake_in("{july}closed 2027-07-04\nsite A")
     == "line 2: these dates need a site line above them"

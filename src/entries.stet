@@ -5,14 +5,20 @@ import ./nights { Night, Nights, Stay, date_of, date_text }
 const byte_order_mark = "\u{feff}"
 
 // What one line says.
-pub type Entry = season(Nights) | site(name: Text) | open(Nights) | closed(Nights) | booked(Stay)
+pub type Entry =
+  | season(Nights)
+  | site(name: Text)
+  | switched_off_site  // a comment such as "# site B"
+  | open(Nights)
+  | closed(Nights)
+  | booked(Stay)
 
 // Returns the nights that the line is about, if it has dates.
 pub fn Entry.nights(self) -> Nights? {
   match self {
     :season(run) | :open(run) | :closed(run) => run
     :booked(stay) => stay.nights()
-    :site(_) => none
+    :site(_) | :switched_off_site => none
   }
 }
 
@@ -120,7 +126,7 @@ pub spec fn are_in_order(lines: [Line]) -> Bool {
   }
 }
 
-// Returns none for a blank line or a comment.
+// Returns none for a blank line or an ordinary comment.
 fn parse_line(bytes: [u8]) -> Entry? {
   claim if succeeds {
     if result is some(entry) { says(bytes, entry) } else { says_nothing(bytes) }
@@ -146,6 +152,8 @@ fn parse_line(bytes: [u8]) -> Entry? {
 
   // A name may have a # in it, as "Cabin #3" does, so only other lines can end with a comment.
   parts = unicode.words(text.cut('#').0)
+  if parts.is_empty() and is_switched_off_site(text) { return :switched_off_site }
+
   keyword = try parts.first()
   match keyword {
     "season" => :season(parse_nights(keyword, parts[1..]))
@@ -154,6 +162,12 @@ fn parse_line(bytes: [u8]) -> Entry? {
     "booked" => :booked(parse_stay(parts[1..]))
     else => fail Problem.unknown_keyword(first_word)
   }
+}
+
+// Whether a comment would be a site line without the # marks and spaces that it begins with.
+fn is_switched_off_site(comment: Str) -> Bool {
+  (_, rest) = unicode.split_prefix_where(comment, char => char == '#' or char.is_space())
+  rest.starts_with("site") and unicode.words(rest) is ["site", _, ..]
 }
 
 // Looks for Unicode's other line breaks, which text from a word processor may have: a vertical tab,
@@ -236,6 +250,7 @@ spec fn says(line: [u8], entry: Entry) -> Bool {
   words = unicode.words(text.cut('#').0)
   match entry {
     :site(name) => whole.first() == "site" and name == unicode.nfc_spec(whole[1..].join(" "))
+    :switched_off_site => words.size == 0 and is_switched_off_site(text)
     :season(run) => words.first() == "season" and spell_nights(words[1..], run)
     :open(run) => words.first() == "open" and spell_nights(words[1..], run)
     :closed(run) => words.first() == "closed" and spell_nights(words[1..], run)
@@ -247,7 +262,8 @@ spec fn says_nothing(line: [u8]) -> Bool {
   opaque
 
   line.utf8() is some(text)
-    and (unicode.words(text).size == 0 or unicode.words(text.cut('#').0).size == 0)
+    and (unicode.words(text).size == 0
+      or (unicode.words(text.cut('#').0).size == 0 and not is_switched_off_site(text)))
 }
 
 spec fn is_about_characters(problem: Problem) -> Bool {

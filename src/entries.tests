@@ -25,8 +25,33 @@ test "a long name keeps its last word, which may be all that tells it from anoth
 }
 
 test "comments, blank lines, CR LF and a byte order mark are passed over" {
-  expect read_lines("\u{feff}site A\r\n\r\n  # site B\r\n#site C\r\nsite D")
+  expect read_lines("\u{feff}site A\r\n\r\n  # Site B\r\n#loop C\r\nsite D")
     == [Line { number: 1, entry: :site("A") }, Line { number: 5, entry: :site("D") }]
+}
+
+test "a comment that would be a site line without its marks is a switched-off site" {
+  marks = each("#", "# ", "  ##", "\t# # ", "\u{a0}#\u{3000}")
+  rest =
+    each("site B", "site\tB ", "site\u{a0}B", "site #3", "site flooded in July", "site 2027-07-04")
+  expect parse_line("{marks}{rest}") == :switched_off_site
+}
+
+test "no other comment is a switched-off site" {
+  comment = each(
+    "#",
+    "# site",
+    "# site  ",
+    "# Site flooded",
+    "# SITE B",
+    "# sites B and C",
+    "# site: B",
+    "# site#3 B",
+    "# the site flooded",
+    "#- site B",
+    "# see # site B",
+  )
+  expect parse_line(comment) is none
+  expect parse_line("closed 2027-07-04 # site flooded") is some(:closed(_))
 }
 
 test "a failure gives the first bad line's number" {

@@ -239,6 +239,44 @@ test "only the sites and their order have to stay the same" with scenarios {
   })
 }
 
+test "what only looks like a slip is packed, and an index may have the slip itself" with scenarios {
+  summer = """
+    season 2027-07-01 through 2027-07-10
+    site Lot 2027-07
+      open 2027-07-01 through 2027-07-10 # site by the lake
+      # Site flooded
+      closed 2027-07-04 through 2027-07-05
+    # site B
+    #   open 2027-07-01 through 2027-07-10
+    site Open Meadow
+      open 2027-07-01 through 2027-07-03
+      booked 2027-07-01 departs 2027-07-03
+    """
+  expected = """
+    season 2027-07-01 through 2027-07-10
+
+    site Lot 2027-07
+      free 2027-07-01 through 2027-07-03 (3 nights)
+      free 2027-07-06 through 2027-07-10 (5 nights)
+
+    site Open Meadow
+      free 2027-07-03 (1 night)
+
+    """
+  with_tool(() => {
+    write_file("summer.txt", summer)
+    write_file(
+      "today.txt",
+      "site Lot 2027-07\n  # site flooded\n  closed 2027-07-04\nsite Open Meadow\n",
+    )
+    write_file("summer.camp", cut_short)
+    expect run_command("pack summer.txt --out summer.camp") == CommandResult {}
+    for index in ["summer.txt", "today.txt"] {
+      expect run_command("unpack summer.camp --sites {index}") == CommandResult { stdout: expected }
+    }
+  })
+}
+
 test "a file is refused once sites are added, removed or reordered" with scenarios {
   start = "winter.camp: this file was made for a different site layout"
   with_winter_packed(() => {

@@ -43,7 +43,10 @@ pub spec fn stays(said: [Entry]) -> [Stay] {
 
 // Whether the lines make a calendar, by the rules in NOTES.md.
 pub spec fn is_calendar(lines: [Line]) -> Bool {
-  is_index(lines) and has_sound_dates(lines) and not has_date_in_a_name(lines)
+  is_index(lines)
+    and has_sound_dates(lines)
+    and not has_date_in_a_name(lines)
+    and not leaves_dates_behind(lines)
 }
 
 pub spec fn has_sound_dates(lines: [Line]) -> Bool {
@@ -85,10 +88,24 @@ pub spec fn has_date_at(name: [u8], at: Int) -> Bool {
   }
 }
 
+pub spec fn leaves_dates_behind(lines: [Line]) -> Bool {
+  any at in 0..lines.size {
+    lines[at].entry is :open(_) | :closed(_) | :booked(_) and is_below_switched_off_site(lines, at)
+  }
+}
+
+// Whether a switched-off site comes before that position, with no real site line between them.
+pub spec fn is_below_switched_off_site(lines: [Line], at: Int) -> Bool {
+  at <= lines.size and any comment in 0..at {
+    lines[comment].entry is :switched_off_site
+      and every between in comment..at { lines[between].entry is not :site(_) }
+  }
+}
+
 // Dates need a site above them, and a night in the season.
 pub spec fn is_in_place(entry: Entry, sites_above: Int, season: Nights) -> Bool {
   match entry {
-    :season(_) | :site(_) => true
+    :season(_) | :site(_) | :switched_off_site => true
     :open(run) | :closed(run) =>
       sites_above > 0 and run.first <= season.last and season.first <= run.last
     :booked(stay) =>
