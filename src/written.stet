@@ -1,7 +1,6 @@
 // What a calendar's lines say, as a person would read them. Only claims use this.
 part proofs/written
 
-import time
 import ./entries { Entry, Line, name_key }
 import ./nights { Night, Nights, Stay, date_text, parties_on }
 

@@ -54,7 +54,4 @@ pub proof fn stay_is_under_its_site(lines: [Line], at: Size, stay: Stay) {
 
 pub proof fn a_date_has_that_shape(name: [u8], at: Size, night: Night) {
   claim if at + 10 <= name.size and name[at..at + 10] == date_text(night) { has_date_at(name, at) }
-
-  time.date_text_round_trip(time.date_of_epoch_day(night), date_text(night))
-  prove has_date_at(date_text(night), 0)
 }
