@@ -83,8 +83,8 @@ and [src/guarantees.stet](src/guarantees.stet) has the rules that span both comm
 - No line is skipped unless it's blank or a comment. Each line of dates is read as the keyword and
   the dates that it spells, and reaches the site above it and no other. A site's name has every
   word after `site`.
-- A comment, a blank line, or a line with the right keywords and dates is only ever refused for
-  the characters that it has, or for a missing name.
+- Taken by itself, a comment, a blank line, or a line with the right keywords and dates is only ever
+  refused for the characters that it has, or for a missing name.
 - Once each line has been read, a calendar is packed exactly when it has one season and at least one
   site, no name is repeated or has the shape of a date in it, each line of dates has a site above it
   and a night in the season, no dates are left below a switched-off site, and no site is booked
