@@ -1,14 +1,7 @@
 # Notes
 
 ## Open questions
-Each says what the program does for now.
-
-- **Does rule 7 cover a file that standard output is redirected to?** It doesn't, since the shell
-  chose where those bytes go. So `--out /dev/stdout >> FILE` adds to any file but a calendar or a
-  site index, and with `1<> FILE` it writes over the start of one.
-- **Should a booking that's been joined on to a comment be refused?** It isn't, so in
-  `open 2027-07-01 # July booked 2027-07-01 departs 2027-07-02` it takes up no nights. It can't be
-  told from a canceled one, and such a calendar has always packed.
+None.
 
 ## Rules that must always hold
 1. A site is free on a night exactly when it's open, not closed and not booked. So nobody is
@@ -22,7 +15,8 @@ Each says what the program does for now.
 5. A damaged file or a bad date gets a message, and never a crash or a guess.
 6. A pack that fails or is cut short leaves the earlier file as it was, or, if only its last step
    was left, the whole new one. A pack never writes over the calendar that it reads.
-7. A pack never replaces a file that has anything in it, unless it begins as a packed file does.
+7. A pack never replaces a file that has anything in it, unless it begins as a packed file does. A
+   file that standard output is redirected to is outside this rule.
 
 ## Other rules that a user would notice
 - Dates may run over the season's edge, and only the nights inside it are packed. A line with no

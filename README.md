@@ -30,6 +30,10 @@ its `site` lines. Only the names and their order count. If they've changed, pack
 does: `CAMP` and the format's version, 1. The rest may be damaged, or be for another season or
 layout. To replace any other file, delete it first.
 
+A file that standard output is redirected to is outside that rule, since the shell chose it. So
+`--out /dev/stdout >> FILE` adds to any file but a calendar or a site index, and with `1<> FILE` it
+writes over the start of one.
+
 | Exit code | Meaning |
 |-|-|
 | 1 | The calendar or the index has a mistake |
@@ -54,6 +58,10 @@ and a night goes by the date on which it begins.
 A site is free when it's open, not closed and not booked, whatever the order of those lines.
 Indentation and blank lines don't matter. `#` begins a comment, except on a `site` line, where it's
 part of the name.
+
+A booking that's been joined on to a comment is part of the comment, since it can't be told from a
+canceled one. So in `open 2027-07-01 # July booked 2027-07-01 departs 2027-07-02` it takes up no
+nights, and there's no message.
 
 `pack` refuses a name that has the shape of a date anywhere in it, whether or not that day exists,
 since it's a sign that two lines have been joined. `Lot 2027-07` and `Open Meadow` are good names.
