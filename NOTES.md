@@ -17,6 +17,13 @@ None.
    was left, the whole new one. A pack never writes over the calendar that it reads.
 7. A pack never replaces a file that has anything in it, unless it begins as a packed file does. A
    file that standard output is redirected to is outside this rule.
+8. `find` never offers a site for a night on which it isn't free, and lists every site that's free
+   for the whole stay.
+9. A plan covers each night of the stay exactly once, and no other night, and no plan has fewer
+   moves.
+10. `find` says `no room` exactly when some night of the stay has no free site. It refuses a stay
+    with a night outside the season, since the file knows nothing of that night.
+11. `find` changes no file.
 
 ## Other rules that a user would notice
 - Dates may run over the season's edge, and only the nights inside it are packed. A line with no
@@ -46,3 +53,5 @@ None.
   link to one counts as the file that it leads to.
 - A file that's both damaged and for another layout is reported as damaged. A refused file prints
   no nights at all.
+- `find` checks for a missing option, then `--arrive`, then `--depart`, before it reads any file.
+- `find` can't ask for the night of 9999-12-31, since a calendar wouldn't take the next day's date.
