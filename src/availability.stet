@@ -75,6 +75,28 @@ pub fn Availability.free_runs(self, site: Size) -> List<Nights> {
   runs
 }
 
+// Returns the site's whole run of free nights that has this night, or none if it isn't free then.
+pub fn Availability.free_run_at(self, site: Size, night: Night) -> Nights? {
+  require site < @site_count, @season.has(night)
+  claim (result is not none) == @is_free(site, night)
+  claim if result is some(run) { run.has(night) and @is_whole_run(site, run) }
+
+  row = row_of(@season, site)
+  bit = row.bit_of(night)
+  if not bits.get(@bitmap, bit) { return none }
+
+  start = bits.find_back(@bitmap, row.start, bit, false)
+  end = bits.find(@bitmap, bit, row.end(), false)
+  Nights { first: row.night_of(start), last: row.night_of(end - 1) }
+}
+
+// Whether the site is free on each night of the run, but not on the night before or the one after.
+pub spec fn Availability.is_whole_run(self, site: Int, run: Nights) -> Bool {
+  (every night in run.first..=run.last { @is_free(site, night) })
+    and not @is_free(site, run.first - 1)
+    and not @is_free(site, run.last + 1)
+}
+
 // Where one site's nights are in the bitmap.
 data Row { start: Size, season: Nights }
 

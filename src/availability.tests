@@ -1,3 +1,5 @@
+import ./helpers { night, through }
+
 fn bitmap_of(text: Str) -> List<u8> { of(calendar.read(text)).bitmap }
 
 test "a bitmap, worked by hand" {
@@ -26,4 +28,24 @@ test "dates that run over the season's edge don't reach a neighbor's nights" {
     site D
     """
   expect bitmap_of(text) == [0b00_00_11_00]
+}
+
+const july = """
+  season 2027-07-01 through 2027-07-20
+  site A
+    open 2027-07-18 through 2027-07-20
+  site B
+    open 2027-07-01 through 2027-07-20
+    closed 2027-07-12 through 2027-07-19
+  site C
+    open 2027-07-01
+    open 2027-07-13 through 2027-07-14
+  """
+
+test "the run around a night is whole, and stops where a neighbor's nights begin" {
+  free = of(calendar.read(july))
+  expect free.free_run_at(1, night(each("2027-07-01", "2027-07-05", "2027-07-11")))
+    == through("2027-07-01", "2027-07-11")
+  expect free.free_run_at(1, night("2027-07-12")) is none
+  expect free.free_run_at(1, night("2027-07-20")) == through("2027-07-20", "2027-07-20")
 }

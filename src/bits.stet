@@ -43,6 +43,23 @@ pub fn find(bytes: [u8], start: Int, end: Int, value: Bool) -> Int {
   at
 }
 
+// Searches back from `end` to `start`. Returns the position just after the last bit there that has
+// the value, or else `start`.
+pub fn find_back(bytes: [u8], start: Int, end: Int, value: Bool) -> Int {
+  require 0 <= start <= end <= 8 * bytes.size
+  claim start <= result <= end
+  claim every bit in result..end { get(bytes, bit) != value }
+  claim result == start or get(bytes, result - 1) == value
+
+  var at = end
+  while at > start and get(bytes, at - 1) != value {
+    skips_byte = at % 8 == 0 and at - start >= 8 and bytes[at / 8 - 1] == byte_of(not value)
+    at -= if skips_byte { 8 } else { 1 }
+  }
+
+  at
+}
+
 type Place = Int where 0 <= it < 8
 
 fn has_bit(byte: u8, place: Place) -> Bool { (byte >> place) & 1 == 1 }

@@ -12,6 +12,8 @@ test "every run in four bytes is found where it was put" {
         var bytes = [byte_of(not value); 4]
         fill(edit bytes, start, end, value)
         expect find(bytes, 0, 32, value) == start and find(bytes, start, 32, not value) == end
+        expect find_back(bytes, 0, 32, value) == end
+        expect find_back(bytes, 0, end, not value) == start
       }
     }
   }
@@ -19,6 +21,8 @@ test "every run in four bytes is found where it was put" {
 
 test "a search stops at its end, even in the middle of a byte" {
   expect find([0, 0b1000], 0, 10, true) == 10
+  expect find_back([0b1000, 0], 6, 16, true) == 6
+  expect find_back([0, 0], 6, 16, true) == 6
 }
 
 expect [0, 1, 8, 9].map(count => bytes_for(count)) == [0, 1, 1, 2]
