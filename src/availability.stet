@@ -97,6 +97,27 @@ pub spec fn Availability.is_whole_run(self, site: Int, run: Nights) -> Bool {
     and not @is_free(site, run.last + 1)
 }
 
+// Returns those of the nights on which no site is free, in order, as runs that don't touch.
+pub fn Availability.full_runs(self, wanted: Nights) -> List<Nights> {
+  claim every night: Int {
+    result.any(run => run.has(night)) == (wanted.has(night) and @is_full(night))
+  }
+
+  claim every at in 1..result.size { result[at - 1].last + 1 < result[at].first }
+
+  // This row starts with all of the nights, and each site takes its free ones away.
+  row = row_of(wanted, 0)
+  var bitmap = List.filled(bitmap_size(wanted, 1), u8(0))
+  bits.fill(edit bitmap, row.start, row.end(), true)
+  for site in 0..@site_count { row.mark(edit bitmap, @free_runs(site), false) }
+
+  Availability { season: wanted, site_count: 1, bitmap }.free_runs(0)
+}
+
+pub spec fn Availability.is_full(self, night: Int) -> Bool {
+  every site in 0..@site_count { not @is_free(site, night) }
+}
+
 // Where one site's nights are in the bitmap.
 data Row { start: Size, season: Nights }
 

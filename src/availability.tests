@@ -49,3 +49,12 @@ test "the run around a night is whole, and stops where a neighbor's nights begin
   expect free.free_run_at(1, night("2027-07-12")) is none
   expect free.free_run_at(1, night("2027-07-20")) == through("2027-07-20", "2027-07-20")
 }
+
+test "a night is full when no site is free, and only the nights that are asked about count" {
+  free = of(calendar.read(july))
+  expect free.full_runs(through("2027-07-01", "2027-07-11")) == []
+  expect free.full_runs(through("2027-07-10", "2027-07-20"))
+    == [through("2027-07-12", "2027-07-12"), through("2027-07-15", "2027-07-17")]
+  expect free.full_runs(through("2027-07-16", "2027-07-16"))
+    == [through("2027-07-16", "2027-07-16")]
+}
