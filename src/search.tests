@@ -1,0 +1,49 @@
+import ./bits
+
+// Each row is a site, with an o for each night that it's free. Nights count from 0.
+fn search(rows: [Str], arrival: Night, departure: Night) -> Answer {
+  cells = rows.join("")
+  var bitmap = List.filled(bits.bytes_for(cells.size), u8(0))
+  for at, cell in cells.bytes { bits.fill(edit bitmap, at, at + 1, cell == 'o') }
+
+  season = Nights { first: 0, last: rows[0].size - 1 }
+  find_room(Availability { season, site_count: rows.size, bitmap }, Stay { arrival, departure })
+}
+
+fn offer(site: Size, first: Night, last: Night) -> Offer {
+  Offer { site, range: Nights { first, last } }
+}
+
+fn leg(site: Size, arrival: Night, departure: Night) -> Leg {
+  Leg { site, stay: Stay { arrival, departure } }
+}
+
+test "every site that fits is listed, by the length of its range and then by the index" {
+  expect search(["oooooo", "..ooo.", "ooo.oo", ".ooo.o", "o.oo.."], 2, 4)
+    == :fits([offer(4, 2, 3), offer(1, 2, 4), offer(3, 1, 3), offer(0, 0, 5)])
+}
+
+test "a plan takes the site where the party can stay longest, and may return to one" {
+  expect search(["o.o.o.", "oo..oo", ".oooo."], 0, 6)
+    == :moves([leg(1, 0, 2), leg(2, 2, 5), leg(1, 5, 6)])
+}
+
+test "a tie in a plan goes to the shortest whole range, which has nights outside the stay too" {
+  expect search(["ooo...", ".oo...", "...ooo", "...oo."], 1, 4)
+    == :moves([leg(1, 1, 3), leg(3, 3, 4)])
+}
+
+test "a tie between ranges of one length goes by the index, even if the other lasts longer" {
+  expect search(["..oo.", "ooo..", "ooo..", "...oo"], 0, 4) == :moves([leg(1, 0, 3), leg(0, 3, 4)])
+}
+
+test "there's no room if any night is full, but the departure's own night doesn't count" {
+  expect search(["o..", ".o."], 0, 3) == :no_room([Nights { first: 2, last: 2 }])
+  expect search(["o..", ".o."], 0, 2) == :moves([leg(0, 0, 1), leg(1, 1, 2)])
+}
+
+test "a stay may have the whole season, but no night outside it" {
+  expect search(["ooo"], 0, 3) == :fits([offer(0, 0, 2)])
+  (arrival, departure) = each((-1, 1), (2, 4), (-1, 4), (-2, 0), (3, 4))
+  expect search([each("ooo", "...")], arrival, departure) fails OutsideSeason { .. }
+}
