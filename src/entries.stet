@@ -224,7 +224,7 @@ fn parse_stay(words: [Str]) -> Stay {
   Stay { arrival, departure }
 }
 
-fn parse_date(word: Str) -> Night {
+pub fn parse_date(word: Str) -> Night {
   if nights.parse_night(word) is some(night) { return night }
   fail if looks_like_date(word) { Problem.no_such_date(word) } else { Problem.not_a_date(word) }
 }

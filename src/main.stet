@@ -5,20 +5,23 @@ import cli
 import io
 import system
 import ./calendar
-import ./convert
+import ./convert { Unpacked }
 import ./entries
+import ./nights { Night, Stay }
 import ./packed_file { signature }
 import ./report
+import ./search
 
 // A save adds to these, and doesn't replace the file that they may be redirected to.
 const standard_streams: List<Text> = [
   "/dev/stdout", "/dev/fd/1", "/proc/self/fd/1", "/dev/stderr", "/dev/fd/2", "/proc/self/fd/2",
 ]
 
-// Packs a campsite calendar into one bit per site per night, and unpacks it again.
+// Packs a campsite calendar into one bit per site per night, unpacks it, and finds room in it.
 type Command =
   | pack(calendar: cli.File, Pack)  // pack a text calendar
   | unpack(file: cli.File, Unpack)  // print each site's free nights
+  | find(file: cli.File, Find)      // find room for a stay
 
 data Pack {
   out: cli.File,  // where to save the packed file
@@ -28,9 +31,25 @@ data Unpack {
   sites: cli.File,  // the site index: today's calendar, or just its site lines
 }
 
+data Find {
+  sites: cli.File,  // the site index: today's calendar, or just its site lines
+  arrive: Text,     // the day of arrival, as YYYY-MM-DD
+  depart: Text,     // the day of departure, whose night isn't part of the stay
+}
+
 Command is cli.Cli
 Pack is cli.Cli { out as "-o --out FILE" }
 Unpack is cli.Cli { sites as "-s --sites CALENDAR" }
+
+Find is cli.Cli {
+  sites as "-s --sites CALENDAR", arrive as "--arrive DATE", depart as "--depart DATE"
+}
+
+// How a command ends if nothing goes wrong.
+table Outcome | exit_code: u8 {
+  done        | 0
+  no_room     | 5
+}
 
 table Trouble  | exit_code: u8 {
   bad_calendar | 1
@@ -169,9 +188,15 @@ fn unpack(source: cli.File, sites: cli.File) {
     }
   }
 
+  unpacked = load(source, sites)
+  report.print(unpacked.free, unpacked.index)
+}
+
+// Reads a packed file against a site index.
+fn load(source: cli.File, sites: cli.File) -> Unpacked {
   packed = io.read(source.path())
   text = io.read(sites.path())
-  unpacked = convert.unpack(packed, text) catch e {
+  convert.unpack(packed, text) catch e {
     fail match e {
       entries.BadLine(line) => refusal(:bad_calendar, sites, "{line}")
       calendar.Mistake(mistake) => refusal(:bad_calendar, sites, "{mistake}")
@@ -179,12 +204,37 @@ fn unpack(source: cli.File, sites: cli.File) {
       packed_file.OtherLayout(layout) => refusal(:other_layout, source, "{layout}")
     }
   }
-
-  report.print(unpacked.free, unpacked.index)
 }
 
-fn run(command: Command) {
-  claim never uses files except [pack, unpack]
+fn find(source: cli.File, sites: cli.File, stay: Stay) -> Outcome {
+  claim never uses files except [files.read]
+
+  unpacked = load(source, sites)
+  answer = search.find_room(unpacked.free, stay) catch e {
+    fail refusal(:cannot_run, source, "{e}")
+  }
+
+  report.print_answer(stay, answer, unpacked.index)
+  if answer is :no_room(_) { :no_room } else { :done }
+}
+
+fn read_stay(arrive: Str, depart: Str) -> Stay {
+  arrival = read_date("--arrive", arrive)
+  departure = read_date("--depart", depart)
+  if departure <= arrival { fail bad_option("--depart", :no_nights(arrival, departure)) }
+  Stay { arrival, departure }
+}
+
+fn read_date(option: Str, word: Str) -> Night {
+  entries.parse_date(word) catch problem { fail bad_option(option, problem) }
+}
+
+fn bad_option(option: Str, problem: entries.Problem) -> Refusal {
+  Refusal { trouble: :cannot_run, message: "{option}: {problem}" }
+}
+
+fn run(command: Command) -> Outcome {
+  claim never uses files except [pack, unpack, find]
   claim before pack(source, out) {
     command is :pack(named, options) and source == named and out == options.out
   }
@@ -193,12 +243,19 @@ fn run(command: Command) {
     command is :unpack(named, options) and source == named and sites == options.sites
   }
 
-  claim if succeeds { pack returned _ or unpack returned _ }
+  claim if succeeds {
+    (result == :done and (pack returned _ or unpack returned _))
+      or any find(_, _, _) returned outcome { result == outcome }
+  }
 
   match command {
     :pack(source, options) => pack(source, options.out)
     :unpack(source, options) => unpack(source, options.sites)
+    :find(source, options) =>
+      return find(source, options.sites, read_stay(options.arrive, options.depart))
   }
+
+  :done
 }
 
 // Prints the message on standard error, with any control characters escaped, and returns the code.
@@ -209,15 +266,16 @@ fn complain(trouble: Trouble, message: Str) -> u8 {
 fn main() -> u8 {
   claim never uses files except [run]
   claim run called or cli.read failed _
-  claim if run called { (result == 0) == (run returned _) }
+  claim if run called { (result == 0) == (run returned :done) }
+  claim if run called { (result == 5) == (run returned :no_room) }
 
   command = cli.read<Command>("campbits") catch e { return cli.report(e) }
-  run(command) catch e {
+  outcome = run(command) catch e {
     return match e {
       Refusal(refused) => complain(refused.trouble, refused.message)
       io.Error(error) => complain(:cannot_run, error.unquoted())
     }
   }
 
-  0
+  outcome.exit_code
 }

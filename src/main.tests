@@ -365,3 +365,117 @@ test "switching a site off never changes another's nights" (
     }
   })
 }
+
+const spring = """
+  season 2028-02-20 through 2028-03-10
+  site Pine
+    open 2028-02-20 through 2028-03-20
+    booked 2028-02-26 departs 2028-03-01
+    closed 2028-03-03 through 2028-03-08
+  site Cabin #2
+    open 2028-02-21 through 2028-02-29
+    booked 2028-02-24 departs 2028-02-25
+  site Alder
+    open 2028-02-20 through 2028-03-04
+    booked 2028-02-23 departs 2028-02-26
+    booked 2028-02-28 departs 2028-03-01
+    booked 2028-03-02 departs 2028-03-04
+  """
+
+fn with_spring_packed(scene: fn()) {
+  with_tool(() => {
+    write_file("spring.txt", spring)
+    write_file("names.txt", "site Pine\nsite Cabin #2\nsite Alder\n")
+    write_file("sorted.txt", "site Alder\nsite Cabin #2\nsite Pine\n")
+    expect run_command("pack spring.txt --out spring.camp") == CommandResult {}
+    scene()
+  })
+}
+
+fn find_in_spring(arrive: Str, depart: Str, index: Str = "spring.txt") -> CommandResult {
+  run_command("find spring.camp --sites {index} --arrive {arrive} --depart {depart}")
+}
+
+test "the sites that fit a stay are listed, with the shortest range first" with scenarios {
+  stdout = """
+    stay 2028-02-21 departs 2028-02-23 (2 nights)
+    fits 3 sites
+
+    site Cabin #2
+      free 2028-02-21 through 2028-02-23 (3 nights)
+
+    site Alder
+      free 2028-02-20 through 2028-02-22 (3 nights)
+
+    site Pine
+      free 2028-02-20 through 2028-02-25 (6 nights)
+
+    """
+  with_spring_packed(() => {
+    expect find_in_spring("2028-02-21", "2028-02-23") == CommandResult { stdout }
+  })
+}
+
+test "a stay that fits no single site gets a plan" with scenarios {
+  stdout = """
+    stay 2028-02-23 departs 2028-02-28 (5 nights)
+    fits with 1 move
+
+    site Pine
+      stay 2028-02-23 departs 2028-02-26 (3 nights)
+
+    site Alder
+      stay 2028-02-26 departs 2028-02-28 (2 nights)
+
+    """
+  with_spring_packed(() => {
+    expect find_in_spring("2028-02-23", "2028-02-28") == CommandResult { stdout }
+  })
+}
+
+test "a plan may return to a site, and needs only the names from the index" with scenarios {
+  stdout = """
+    stay 2028-02-24 departs 2028-03-03 (8 nights)
+    fits with 2 moves
+
+    site Pine
+      stay 2028-02-24 departs 2028-02-26 (2 nights)
+
+    site Cabin #2
+      stay 2028-02-26 departs 2028-03-01 (4 nights)
+
+    site Pine
+      stay 2028-03-01 departs 2028-03-03 (2 nights)
+
+    """
+  with_spring_packed(() => {
+    expect find_in_spring("2028-02-24", "2028-03-03", "names.txt") == CommandResult { stdout }
+  })
+}
+
+test "no room is an answer, which gives the nights that are full" with scenarios {
+  stdout = """
+    stay 2028-03-02 departs 2028-03-08 (6 nights)
+    no room
+      nothing free 2028-03-03 (1 night)
+      nothing free 2028-03-05 through 2028-03-07 (3 nights)
+
+    """
+  with_spring_packed(() => {
+    expect find_in_spring("2028-03-02", "2028-03-08") == CommandResult { exit_code: 5, stdout }
+  })
+}
+
+test "a party may depart on the day after the season's last night" with scenarios {
+  stdout = """
+    stay 2028-03-10 departs 2028-03-11 (1 night)
+    fits 1 site
+
+    site Pine
+      free 2028-03-09 through 2028-03-10 (2 nights)
+
+    """
+  with_spring_packed(() => {
+    expect find_in_spring("2028-03-10", "2028-03-11") == CommandResult { stdout }
+  })
+}

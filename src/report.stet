@@ -1,7 +1,8 @@
-// Prints availability as date ranges that a person can read.
+// Prints availability, and answers about a stay, as date ranges that a person can read.
 import io
 import ./availability { Availability }
-import ./nights { Nights }
+import ./nights { Nights, Stay, date_of }
+import ./search { Answer, Leg, Offer }
 
 pub fn print(free: Availability, index: [Text]) fails io.Error {
   require free.site_count == index.size
@@ -30,11 +31,46 @@ fn section(name: Str, runs: [Nights]) -> Text {
 
   var text = "\nsite {name}\n"
   if runs.is_empty() { text.add("  no free nights\n") }
-  for run in runs {
-    text.add("  free {run} ({run.count().with_noun("night", "nights")})\n")
-  }
+  for run in runs { text.add("  free {run} ({length(run)})\n") }
 
   text
+}
+
+fn length(run: Nights) -> Text { run.count().with_noun("night", "nights") }
+
+pub fn print_answer(stay: Stay, answer: Answer, index: [Text]) fails io.Error {
+  io.with_stdout(add => add("{stay_line(stay)}{verdict(answer)}\n"))
+  match answer {
+    :fits(offers) => print_offers(offers, index)
+    :moves(legs) => print_legs(legs, index)
+    :no_room(full) => print_full(full)
+  }
+}
+
+fn stay_line(stay: Stay) -> Text {
+  "stay {date_of(stay.arrival)} departs {date_of(stay.departure)} ({length(stay.nights())})\n"
+}
+
+fn verdict(answer: Answer) -> Text {
+  match answer {
+    :fits(offers) => "fits {offers.size.with_noun("site", "sites")}"
+    :moves(legs) => "fits with {(legs.size - 1).with_noun("move", "moves")}"
+    :no_room(_) => "no room"
+  }
+}
+
+fn print_offers(offers: [Offer], index: [Text]) fails io.Error {
+  io.with_stdout(add => for offer in offers { add(section(index[offer.site], [offer.range])) })
+}
+
+fn print_legs(legs: [Leg], index: [Text]) fails io.Error {
+  io.with_stdout(
+    add => for leg in legs { add("\nsite {index[leg.site]}\n  {stay_line(leg.stay)}") }
+  )
+}
+
+fn print_full(runs: [Nights]) fails io.Error {
+  io.with_stdout(add => for run in runs { add("  nothing free {run} ({length(run)})\n") })
 }
 
 // The whole report, byte for byte.
