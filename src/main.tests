@@ -479,3 +479,56 @@ test "a party may depart on the day after the season's last night" with scenario
     expect find_in_spring("2028-03-10", "2028-03-11") == CommandResult { stdout }
   })
 }
+
+test "find explains a missing option or a bad date, before it reads any file" with scenarios {
+  with_tool(() => {
+    for (options, message) in [
+      ("--arrive 2028-03-01 --depart 2028-03-02", "--sites is needed (see --help)"),
+      ("-s none --depart 2028-03-02", "--arrive is needed (see --help)"),
+      ("-s none --arrive 2028-03-01", "--depart is needed (see --help)"),
+    ] {
+      expect run_command("find none {options}") == refused(2, message)
+    }
+
+    expect find_in_spring("2027-02-29", "soon")
+      == refused(2, "--arrive: there's no such date as 2027-02-29")
+    expect find_in_spring("2028-02-29", "2028-3-1")
+      == refused(2, "--depart: expected a date as YYYY-MM-DD, but found \"2028-3-1\"")
+    for depart in ["2028-03-01", "2028-02-29"] {
+      expect find_in_spring("2028-03-01", depart)
+        == refused(2, "--depart: the departure, {depart}, has to be after the arrival, 2028-03-01")
+    }
+  })
+}
+
+test "find refuses what unpack does, even for a stay that's outside the season" with scenarios {
+  with_spring_packed(() => {
+    write_file("cut.camp", cut_short)
+    write_file("nameless.txt", "site")
+    write_file("twice.txt", "site A\nsite a")
+    for (files, exit_code) in [
+      ("spring.camp -s nameless.txt", 1),
+      ("cut.camp -s twice.txt", 1),
+      ("none.camp -s none.txt", 2),
+      ("spring.camp -s none.txt", 2),
+      ("cut.camp -s spring.txt", 3),
+      ("spring.camp -s sorted.txt", 4),
+    ] {
+      found = run_command("find {files} --arrive 2028-03-10 --depart 2028-03-12")
+      expect found == run_command("unpack {files}")
+      expect found.exit_code == exit_code and found.stdout == ""
+    }
+  })
+}
+
+test "a stay with a night outside the season is refused" with scenarios {
+  with_spring_packed(() => {
+    for (arrive, depart) in [("2028-03-10", "2028-03-12"), ("2028-02-19", "2028-02-21")] {
+      expect find_in_spring(arrive, depart) == refused(
+        2,
+        "spring.camp: the stay has a night outside this file's season, "
+          + "which is 2028-02-20 through 2028-03-10",
+      )
+    }
+  })
+}
