@@ -1,4 +1,5 @@
 // These tests run the real main on a simulated machine.
+import random
 import server/scenarios {
   CommandResult, check_all_or_nothing, check_concurrent, main_host, read_file, read_file_bytes,
   run_command, write_file,
@@ -529,6 +530,28 @@ test "a stay with a night outside the season is refused" with scenarios {
         "spring.camp: the stay has a night outside this file's season, "
           + "which is 2028-02-20 through 2028-03-10",
       )
+    }
+  })
+}
+
+// Generated calendars would seldom call for a plan or have ties, so each night is drawn by itself.
+test "find matches the model" (start: model.Start, seed: u32) with scenarios {
+  var rng = random.new(seed)
+  length = 1 + rng.below(30)
+  percent_free = 20 + rng.below(70)
+  rows = List.filled_by(
+    1 + rng.below(8),
+    _ => List.filled_by(length, _ => rng.below(100) < percent_free),
+  )
+  grid = model.Grid { start, rows }
+  with_tool(() => {
+    write_file("calendar", grid.calendar())
+    expect run_command("pack calendar -o packed") == CommandResult {}
+    for arrival in 0..length by 3 {
+      departure = arrival + 1 + rng.below(length - arrival)
+      dates = "--arrive {model.date(start, arrival)} --depart {model.date(start, departure)}"
+      (exit_code, stdout) = grid.answer(arrival, departure)
+      expect run_command("find packed -s calendar {dates}") == CommandResult { exit_code, stdout }
     }
   })
 }

@@ -25,7 +25,7 @@ fn Span.has(self, night: Int) -> Bool { @from <= night < @end() }
 
 fn Span.meets(self, other: Span) -> Bool { @from < other.end() and other.from < @end() }
 
-fn date(start: Start, offset: Int) -> Text {
+pub fn date(start: Start, offset: Int) -> Text {
   var year = start.year, month = start.month, day = start.day
   for _ in 0..offset {
     is_leap = year % 4 == 0 and (year % 100 != 0 or year % 400 == 0)
@@ -143,4 +143,85 @@ pub fn calendar_with_sites_off(
   }
 
   (calendar, if blamed.first() is some(line) { :blamed(line) } else { :report(report) })
+}
+
+// For each site, whether it's free on each night of a season that begins at the start.
+pub data Grid { start: Start, rows: List<List<Bool>> }
+
+pub fn Grid.calendar(self) -> Text {
+  var text = "season {nights_text(@start, 0, @rows[0].size)}\n"
+  for site, row in @rows {
+    text.add("site {site}\n")
+    for night, is_free in row {
+      if is_free { text.add("open {date(@start, night)}\n") }
+    }
+  }
+
+  text
+}
+
+data Vacancy { site: Int, from: Int, end: Int }
+
+// Returns the whole free ranges that have the night, from the shortest, and then by site.
+fn Grid.vacancies(self, night: Int) -> List<Vacancy> {
+  var found = List<Vacancy>()
+  for site, row in @rows {
+    var from = night, end = night
+    while row.get(from - 1) == true { from -= 1 }
+    while row.get(end) == true { end += 1 }
+    if row[night] { found.push(Vacancy { site, from, end }) }
+  }
+
+  found.sorted_by(vacancy => vacancy.end - vacancy.from)
+}
+
+fn counted(count: Int, noun: Str) -> Text {
+  if count == 1 { "1 {noun}" } else { "{count} {noun}s" }
+}
+
+fn free_line(start: Start, from: Int, end: Int) -> Text {
+  "free {nights_text(start, from, end)} ({counted(end - from, "night")})\n"
+}
+
+fn stay_line(start: Start, from: Int, end: Int) -> Text {
+  "stay {date(start, from)} departs {date(start, end)} ({counted(end - from, "night")})\n"
+}
+
+// Returns the exit code of `find`, and what it should print, for a stay that's in the season.
+pub fn Grid.answer(self, arrival: Int, departure: Int) -> (u8, Text) {
+  heading = stay_line(@start, arrival, departure)
+  var body = ""
+  fitting = @vacancies(arrival).filter(vacancy => vacancy.end >= departure)
+  for fit in fitting {
+    body.add("\nsite {fit.site}\n  {free_line(@start, fit.from, fit.end)}")
+  }
+
+  if not body.is_empty() {
+    return (0, "{heading}fits {counted(fitting.size, "site")}\n{body}")
+  }
+
+  var full = 0
+  for night in arrival..=departure {
+    if night < departure and @vacancies(night).is_empty() {
+      full += 1
+    } else if full > 0 {
+      body.add("  nothing {free_line(@start, night - full, night)}")
+      full = 0
+    }
+  }
+
+  if not body.is_empty() { return (5, "{heading}no room\n{body}") }
+
+  // Tries for the whole rest of the stay, and then for one night less each time.
+  var from = arrival, end = departure, moves = -1
+  while from < departure {
+    if @vacancies(from).first_where(vacancy => vacancy.end >= end) is some(taken) {
+      body.add("\nsite {taken.site}\n  {stay_line(@start, from, end)}")
+      (from, end, moves) = (end, departure, moves + 1)
+    } else {
+      end -= 1
+    }
+  }
+
+  (0, "{heading}fits with {counted(moves, "move")}\n{body}")
 }
