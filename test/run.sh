@@ -37,6 +37,10 @@ if [ -w /dev/full ]; then
   code=0
   "$PROGRAM" unpack packed --sites calendar > /dev/full 2> err || code=$?
   [ "$code" = 2 ]
+  code=0
+  "$PROGRAM" find packed -s calendar --arrive 2028-01-01 --depart 2028-01-02 > /dev/full 2> err \
+    || code=$?
+  [ "$code" = 2 ]
 fi
 
 printf 'site B\nsite A\n' > reordered
@@ -104,6 +108,14 @@ expect_exit 0 pack long --out packed
 expect_exit 0 unpack packed --sites long
 [ "$(grep -c '^  free 0000-01-01 through 2100-02-27 (' out)" -eq 100 ]
 [ "$(grep -c '^  free 2100-03-01 through 9999-12-31 (' out)" -eq 100 ]
+expect_exit 0 find packed --sites long --arrive 9999-12-30 --depart 9999-12-31
+[ "$(grep -c '^  free 2100-03-01 through 9999-12-31 (' out)" -eq 100 ]
+expect_exit 5 find packed --sites long --arrive 0000-01-01 --depart 9999-12-31
+diff - out <<END
+stay 0000-01-01 departs 9999-12-31 (3,652,424 nights)
+no room
+  nothing free 2100-02-28 (1 night)
+END
 
 # 10,000 sites each have a stay from the 10th to the 20th of every month, listed latest first.
 awk 'BEGIN {
@@ -119,6 +131,10 @@ expect_exit 0 pack wide --out packed
 expect_exit 0 unpack packed --sites wide
 [ "$(grep -c '^  free ' out)" -eq 130000 ]
 [ "$(grep -c '^  free 2028-02-20 through 2028-03-09 (19 nights)$' out)" -eq 10000 ]
+expect_exit 0 find packed --sites wide --arrive 2028-02-25 --depart 2028-03-03
+[ "$(sed -n 2p out)" = 'fits 10,000 sites' ]
+grep '^site' wide > names
+grep '^site' out | cmp - names
 
 # A site's ranges are held in memory together. This one is open on odd days up to the 27th, for
 # 1,000 years.
@@ -132,3 +148,19 @@ expect_exit 0 pack patchy --out packed
 expect_exit 0 unpack packed --sites patchy
 sed -n 's/^  free \(.*\) (1 night)$/open \1/p' out > reopened
 grep '^open' patchy | cmp - reopened
+expect_exit 5 find packed --sites patchy --arrive 2000-01-01 --depart 3000-01-01
+[ "$(grep -c '^  nothing free ' out)" -eq 168000 ]
+
+# Two sites take turns by the half year, so the longest stay moves twice a year. 100 are never open.
+awk 'BEGIN {
+  print "season 0000-01-01 through 9999-12-31"
+  for (site = 0; site < 100; site++) print "site " site
+  print "site A"
+  for (year = 0; year < 10000; year++) printf "open %04d-01-01 through %04d-06-30\n", year, year
+  print "site B"
+  for (year = 0; year < 10000; year++) printf "open %04d-07-01 through %04d-12-31\n", year, year
+}' > turns
+expect_exit 0 pack turns --out packed
+expect_exit 0 find packed --sites turns --arrive 0000-01-01 --depart 9999-12-31
+[ "$(sed -n 2p out)" = 'fits with 19,999 moves' ]
+[ "$(grep -c '^  stay ....-01-01 departs ....-07-01 (18[12] nights)$' out)" -eq 10000 ]
