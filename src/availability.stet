@@ -109,7 +109,13 @@ pub fn Availability.full_runs(self, wanted: Nights) -> List<Nights> {
   row = row_of(wanted, 0)
   var bitmap = List.filled(bitmap_size(wanted, 1), u8(0))
   bits.fill(edit bitmap, row.start, row.end(), true)
-  for site in 0..@site_count { row.mark(edit bitmap, @free_runs(site), false) }
+  for site in 0..@site_count {
+    invariant every bit in row.start..row.end() {
+      bits.get(bitmap, bit) == every done in 0..site { not @is_free(done, row.night_of(bit)) }
+    }
+
+    row.mark(edit bitmap, @free_runs(site), false)
+  }
 
   Availability { season: wanted, site_count: 1, bitmap }.free_runs(0)
 }

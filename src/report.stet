@@ -39,6 +39,8 @@ fn section(name: Str, runs: [Nights]) -> Text {
 fn length(run: Nights) -> Text { run.count().with_noun("night", "nights") }
 
 pub fn print_answer(stay: Stay, answer: Answer, index: [Text]) fails io.Error {
+  proved require answer.is_within(index.size)
+
   io.with_stdout(add => add("{stay_line(stay)}{verdict(answer)}\n"))
   match answer {
     :fits(offers) => print_offers(offers, index)
@@ -60,10 +62,14 @@ fn verdict(answer: Answer) -> Text {
 }
 
 fn print_offers(offers: [Offer], index: [Text]) fails io.Error {
+  proved require every offer in offers { offer.site < index.size }
+
   io.with_stdout(add => for offer in offers { add(section(index[offer.site], [offer.range])) })
 }
 
 fn print_legs(legs: [Leg], index: [Text]) fails io.Error {
+  proved require every leg in legs { leg.site < index.size }
+
   io.with_stdout(
     add => for leg in legs { add("\nsite {index[leg.site]}\n  {stay_line(leg.stay)}") }
   )

@@ -1,4 +1,6 @@
 // Finds room for a stay: at one site, or else at several in turn.
+part proofs/search
+
 import ./availability { Availability }
 import ./nights { Night, Nights, Stay }
 
@@ -10,6 +12,15 @@ pub data Leg { site: Size, stay: Stay }
 
 pub type Answer = fits(offers: List<Offer>) | moves(legs: List<Leg>) | no_room(full: List<Nights>)
 
+// Whether an index of this size has a name for each of the answer's sites.
+pub spec fn Answer.is_within(self, site_count: Int) -> Bool {
+  match self {
+    :fits(offers) => every offer in offers { offer.site < site_count }
+    :moves(legs) => every leg in legs { leg.site < site_count }
+    :no_room(_) => true
+  }
+}
+
 // The file knows nothing of a night outside its season, so any answer would be a guess.
 pub data OutsideSeason { season: Nights }
 
@@ -20,24 +31,55 @@ OutsideSeason is Shown {
 }
 
 pub fn find_room(free: Availability, stay: Stay) -> Answer {
+  claim succeeds == (free.season.first <= stay.arrival and stay.departure <= free.season.last + 1)
+
+  // It gives the first kind of answer that applies.
+  claim if succeeds {
+    (result is :fits(_)) == any site in 0..free.site_count { has_room(free, site, stay) }
+  }
+
+  claim if succeeds {
+    (result is :no_room(_)) == any night in stay.arrival..stay.departure { free.is_full(night) }
+  }
+
+  claim if succeeds and result is :fits(offers) { are_all_that_fit(free, offers, stay) }
+  claim if succeeds and result is :moves(legs) { is_chosen_plan(free, legs, stay) }
+  claim if succeeds and result is :no_room(runs) { are_full_nights(free, runs, stay) }
+
   wanted = stay.nights()
   if not free.season.has(wanted.first) or not free.season.has(wanted.last) {
     fail OutsideSeason { season: free.season }
   }
 
-  // Small gaps are filled first, which keeps the long ones to sell.
-  fitting = offers_on(free, stay.arrival).filter(offer => offer.range.has(wanted.last))
-  if not fitting.is_empty() {
-    return :fits(fitting.sorted_by(offer => (offer.range.count(), offer.site)))
-  }
+  offers = offers_for(free, stay)
+  if not offers.is_empty() { return :fits(offers) }
 
   full = free.full_runs(wanted)
+  proof runs_begin_on_a_full_night(free, full, stay)
   if full.is_empty() { :moves(plan(free, stay)) } else { :no_room(full) }
+}
+
+// Returns the sites that are free for the whole stay. The shortest range comes first, so that small
+// gaps are filled and long ones are kept to sell.
+fn offers_for(free: Availability, stay: Stay) -> List<Offer> {
+  require free.season.has(stay.arrival)
+  claim are_all_that_fit(free, result, stay)
+
+  fitting = offers_on(free, stay.arrival).filter(offer => offer.range.has(stay.departure - 1))
+  fitting.sorted_by(offer => (offer.range.count(), offer.site))
 }
 
 // Returns the sites that are free on the night, in the index's order.
 fn offers_on(free: Availability, night: Night) -> List<Offer> {
   require free.season.has(night)
+  claim every offer in result { is_on_offer(free, offer, night) }
+  claim every site in 0..free.site_count {
+    if free.is_free(site, night) { result.any(offer => offer.site == site) }
+  }
+
+  claim every later in 0..result.size {
+    every earlier in 0..later { result[earlier].site < result[later].site }
+  }
 
   var offers = List<Offer>()
   for site in 0..free.site_count {
@@ -52,9 +94,14 @@ fn offers_on(free: Availability, night: Night) -> List<Offer> {
 fn plan(free: Availability, stay: Stay) -> List<Leg> {
   require free.season.has(stay.arrival), free.season.has(stay.departure - 1)
   proved require every night in stay.arrival..stay.departure { not free.is_full(night) }
+  claim is_chosen_plan(free, result, stay)
 
   var legs = List<Leg>(), arrival = stay.arrival
   while arrival < stay.departure {
+    invariant stay.arrival <= arrival <= stay.departure
+    invariant are_back_to_back(legs, stay.arrival, arrival)
+    invariant every done in legs { is_chosen_leg(free, done, stay.departure) }
+
     leg = first_leg(free, Stay { arrival, departure: stay.departure })
     legs.push(leg)
     arrival = leg.stay.departure
@@ -67,12 +114,89 @@ fn plan(free: Availability, stay: Stay) -> List<Leg> {
 fn first_leg(free: Availability, stay: Stay) -> Leg {
   require free.season.has(stay.arrival)
   proved require not free.is_full(stay.arrival)
+  claim result.stay.arrival == stay.arrival and is_chosen_leg(free, result, stay.departure)
 
   offers = offers_on(free, stay.arrival)
   best = offers.min_by(offer => (-offer.departure(stay), offer.range.count(), offer.site))
     else panic("some site is free")
+  prove is_on_offer(free, best, stay.arrival)
+  prove every other in offers { not beats(other, best, stay.departure) }
+  prove every other: Offer {
+    if is_on_offer(free, other, stay.arrival) { not beats(other, best, stay.departure) }
+  } by {
+    prove every listed in offers {
+      if is_on_offer(free, other, stay.arrival) and listed.site == other.site { listed == other }
+    } by {
+      a_site_has_one_offer(free, listed, other, stay.arrival)
+    }
+  }
+
   Leg { site: best.site, stay: Stay { arrival: stay.arrival, departure: best.departure(stay) } }
 }
 
 // Returns the day on which the party would leave this site.
 fn Offer.departure(self, stay: Stay) -> Night { min(@range.last + 1, stay.departure) }
+
+pub spec fn has_room(free: Availability, site: Int, stay: Stay) -> Bool {
+  every night in stay.arrival..stay.departure { free.is_free(site, night) }
+}
+
+spec fn is_on_offer(free: Availability, offer: Offer, night: Int) -> Bool {
+  offer.site < free.site_count
+    and offer.range.has(night)
+    and free.is_whole_run(offer.site, offer.range)
+}
+
+// The shorter range comes first, and ties go in the index's order.
+spec fn comes_before(one: Offer, other: Offer) -> Bool {
+  longer_by = (one.range.last - one.range.first) - (other.range.last - other.range.first)
+  longer_by < 0 or (longer_by == 0 and one.site < other.site)
+}
+
+spec fn are_all_that_fit(free: Availability, offers: [Offer], stay: Stay) -> Bool {
+  (every offer in offers {
+    is_on_offer(free, offer, stay.arrival) and has_room(free, offer.site, stay)
+  })
+    and (every site in 0..free.site_count {
+      if has_room(free, site, stay) { offers.any(offer => offer.site == site) }
+    })
+    and every later in 0..offers.size {
+      every earlier in 0..later { comes_before(offers[earlier], offers[later]) }
+    }
+}
+
+spec fn is_chosen_plan(free: Availability, legs: [Leg], stay: Stay) -> Bool {
+  are_back_to_back(legs, stay.arrival, stay.departure)
+    and every leg in legs { is_chosen_leg(free, leg, stay.departure) }
+}
+
+spec fn are_back_to_back(legs: [Leg], arrival: Int, departure: Int) -> Bool {
+  if legs.size == 0 { return arrival == departure }
+  legs[0].stay.arrival == arrival
+    and legs[legs.size - 1].stay.departure == departure
+    and every at in 1..legs.size { legs[at - 1].stay.departure == legs[at].stay.arrival }
+}
+
+// Whether the party stays as long as it can, and no other site would last longer or win a tie.
+spec fn is_chosen_leg(free: Availability, leg: Leg, departure: Int) -> Bool {
+  any taken: Offer {
+    is_on_offer(free, taken, leg.stay.arrival)
+      and leg.site == taken.site
+      and leg.stay.departure == min(taken.range.last + 1, departure)
+      and every other: Offer {
+        if is_on_offer(free, other, leg.stay.arrival) { not beats(other, taken, departure) }
+      }
+  }
+}
+
+spec fn beats(one: Offer, other: Offer, departure: Int) -> Bool {
+  extra_nights = min(one.range.last + 1, departure) - min(other.range.last + 1, departure)
+  extra_nights > 0 or (extra_nights == 0 and comes_before(one, other))
+}
+
+spec fn are_full_nights(free: Availability, runs: [Nights], stay: Stay) -> Bool {
+  (every night: Int {
+    runs.any(run => run.has(night))
+      == (stay.arrival <= night < stay.departure and free.is_full(night))
+  }) and every at in 1..runs.size { runs[at - 1].last + 1 < runs[at].first }
+}
