@@ -137,7 +137,46 @@ fn first_leg(free: Availability, stay: Stay) -> Leg {
 // Returns the day on which the party would leave this site.
 fn Offer.departure(self, stay: Stay) -> Night { min(@range.last + 1, stay.departure) }
 
-pub spec fn has_room(free: Availability, site: Int, stay: Stay) -> Bool {
+// These three say what a party can rely on in a plan, whatever the rule that chose its sites.
+pub proof fn a_plan_has_only_free_nights(free: Availability, stay: Stay) {
+  claim if find_room(free, stay) returns answer and answer is :moves(legs) {
+    every leg in legs { has_room(free, leg.site, leg.stay) }
+  }
+}
+
+pub proof fn a_plan_covers_each_night_once(free: Availability, stay: Stay, night: Int) {
+  claim if find_room(free, stay) returns answer and answer is :moves(legs) {
+    legs_on(legs, night) == if stay.arrival <= night < stay.departure { 1 } else { 0 }
+  }
+
+  if find_room(free, stay) returns answer and answer is :moves(legs) {
+    back_to_back_legs_cover_once(legs, stay.arrival, stay.departure, night)
+  }
+}
+
+pub proof fn no_plan_has_fewer_moves(free: Availability, stay: Stay, rival: [Leg]) {
+  require houses_party(free, rival, stay)
+
+  claim if find_room(free, stay) returns answer and answer is :moves(legs) {
+    legs.size <= rival.size
+  }
+
+  if find_room(free, stay) returns answer and answer is :moves(legs) {
+    rival_is_never_ahead(free, stay, legs, rival, legs.size - 1)
+  }
+}
+
+// Whether the legs, in any order, give the party a free site on each night of its stay.
+spec fn houses_party(free: Availability, legs: [Leg], stay: Stay) -> Bool {
+  (every leg in legs { has_room(free, leg.site, leg.stay) })
+    and every night in stay.arrival..stay.departure { legs_on(legs, night) > 0 }
+}
+
+spec fn legs_on(legs: [Leg], night: Int) -> Int {
+  legs.count(leg => leg.stay.arrival <= night < leg.stay.departure)
+}
+
+spec fn has_room(free: Availability, site: Int, stay: Stay) -> Bool {
   every night in stay.arrival..stay.departure { free.is_free(site, night) }
 }
 

@@ -23,3 +23,54 @@ proof fn runs_begin_on_a_full_night(free: Availability, runs: [Nights], stay: St
       == (stay.arrival <= night < stay.departure and free.is_full(night))
   }
 }
+
+proof fn back_to_back_legs_cover_once(legs: [Leg], arrival: Int, departure: Int, night: Int) {
+  require are_back_to_back(legs, arrival, departure)
+
+  claim arrival <= departure
+  claim legs_on(legs, night) == if arrival <= night < departure { 1 } else { 0 }
+
+  if legs.last() is some(last) {
+    back_to_back_legs_cover_once(legs[..legs.size - 1], arrival, last.stay.arrival, night)
+  }
+}
+
+spec fn begun_by(legs: [Leg], night: Int) -> Int { legs.count(leg => leg.stay.arrival <= night) }
+
+// By the time that the plan begins a leg, the rival has begun at least as many.
+proof fn rival_is_never_ahead(free: Availability, stay: Stay, legs: [Leg], rival: [Leg], at: Int) {
+  require is_chosen_plan(free, legs, stay), houses_party(free, rival, stay), 0 <= at < legs.size
+
+  claim stay.arrival <= legs[at].stay.arrival
+  claim begun_by(rival, legs[at].stay.arrival) > at
+
+  night = legs[at].stay.arrival
+  if at == 0 {
+    prove legs_on(rival, night) > 0
+    prove begun_by(rival, night) >= legs_on(rival, night)
+  } else {
+    earlier = legs[at - 1]
+    rival_is_never_ahead(free, stay, legs, rival, at - 1)
+    prove legs_on(rival, night) > 0
+    prove every other in rival {
+      not (other.stay.arrival <= earlier.stay.arrival and night < other.stay.departure)
+    } by {
+      no_site_outlasts_a_leg(free, earlier, stay.departure, other)
+    }
+
+    prove begun_by(rival, night) >= begun_by(rival, earlier.stay.arrival) + legs_on(rival, night)
+  }
+}
+
+proof fn no_site_outlasts_a_leg(free: Availability, leg: Leg, departure: Int, other: Leg) {
+  require is_chosen_leg(free, leg, departure), leg.stay.departure < departure
+  require has_room(free, other.site, other.stay)
+
+  claim not (other.stay.arrival <= leg.stay.arrival and leg.stay.departure < other.stay.departure)
+
+  if free.is_free(other.site, leg.stay.arrival)
+      and free.free_run_at(other.site, leg.stay.arrival) is some(range) {
+    prove is_on_offer(free, Offer { site: other.site, range }, leg.stay.arrival)
+    prove range.last < leg.stay.departure
+  }
+}
