@@ -7,7 +7,7 @@ import system
 import ./calendar
 import ./convert { Unpacked }
 import ./entries
-import ./nights { Night, Stay }
+import ./nights { Night, Stay, date_text }
 import ./packed_file { signature }
 import ./report
 import ./search
@@ -209,6 +209,33 @@ fn load(source: cli.File, sites: cli.File) -> Unpacked {
 fn find(source: cli.File, sites: cli.File, stay: Stay) -> Outcome {
   claim never uses files except [files.read]
 
+  // It prints the answer for the file and the index that it read, and nothing else.
+  claim if succeeds {
+    any io.read(file_path, _) returned file {
+      any io.read(index_path, _) returned text {
+        file_path == source.path()
+          and index_path == sites.path()
+          and convert.unpack(file, text) returns unpacked
+          and search.find_room(unpacked.free, stay) returns answer
+          and io.printed() == report.answer_text(stay, answer, unpacked.index)
+          and (result == :no_room) == (answer is :no_room(_))
+      }
+    }
+  }
+
+  // It only refuses what can't be unpacked or a stay outside the season, and then prints nothing.
+  claim if fails Refusal(_) {
+    io.printed() == [] and any io.read(file_path, _) returned file {
+      any io.read(index_path, _) returned text {
+        file_path == source.path()
+          and index_path == sites.path()
+          and if convert.unpack(file, text) returns unpacked {
+            search.find_room(unpacked.free, stay) fails
+          }
+      }
+    }
+  }
+
   unpacked = load(source, sites)
   answer = search.find_room(unpacked.free, stay) catch e {
     fail refusal(:cannot_run, source, "{e}")
@@ -219,10 +246,19 @@ fn find(source: cli.File, sites: cli.File, stay: Stay) -> Outcome {
 }
 
 fn read_stay(arrive: Str, depart: Str) -> Stay {
+  claim if succeeds { are_dates_of(result, arrive, depart) }
+  claim every stay: Stay {
+    if are_dates_of(stay, arrive, depart) { succeeds }
+  }
+
   arrival = read_date("--arrive", arrive)
   departure = read_date("--depart", depart)
   if departure <= arrival { fail bad_option("--depart", :no_nights(arrival, departure)) }
   Stay { arrival, departure }
+}
+
+spec fn are_dates_of(stay: Stay, arrive: Str, depart: Str) -> Bool {
+  arrive == date_text(stay.arrival) and depart == date_text(stay.departure)
 }
 
 fn read_date(option: Str, word: Str) -> Night {
@@ -241,6 +277,13 @@ fn run(command: Command) -> Outcome {
 
   claim before unpack(source, sites) {
     command is :unpack(named, options) and source == named and sites == options.sites
+  }
+
+  claim before find(source, sites, stay) {
+    command is :find(named, options)
+      and source == named
+      and sites == options.sites
+      and are_dates_of(stay, options.arrive, options.depart)
   }
 
   claim if succeeds {
