@@ -1,7 +1,8 @@
 # campbits
 
-Packs a campground's calendar for a season into one bit per site per night, and unpacks it into
-date ranges. It refuses a file that's damaged, or that was made for a different site layout.
+Packs a campground's calendar for a season into one bit per site per night, unpacks it into date
+ranges, and finds room for a stay. It refuses a file that's damaged, or that was made for a
+different site layout.
 
     stet build
     tmp/main pack examples/winter.txt --out tmp/winter.camp
@@ -37,10 +38,42 @@ writes over the start of one.
 | Exit code | Meaning |
 |-|-|
 | 1 | The calendar or the index has a mistake |
-| 2 | The command line is wrong, or a file can't be read, written or replaced |
+| 2 | The command line is wrong, a stay has a night outside the season, or a file can't be read, written or replaced |
 | 3 | The packed file is damaged, or isn't one |
 | 4 | The packed file was made for a different site layout |
+| 5 | `find` answered `no room` |
 | 141 | The report's reader stopped early, as `head` does |
+
+## Finding room
+    tmp/main pack examples/spring.txt --out tmp/spring.camp
+    tmp/main find tmp/spring.camp --sites examples/spring.txt --arrive 2028-02-23 --depart 2028-02-28
+
+The nights come from the packed file alone, and `--sites` is the index, as for `unpack`. A stay
+needs each night from its arrival up to its departure, but not the departure's own.
+
+    stay 2028-02-23 departs 2028-02-28 (5 nights)
+    fits with 1 move
+
+    site Pine
+      stay 2028-02-23 departs 2028-02-26 (3 nights)
+
+    site Alder
+      stay 2028-02-26 departs 2028-02-28 (2 nights)
+
+The answer is the first of these that applies.
+
+1. **`fits 3 sites`** lists every site that's free for the whole stay, with the whole free range
+   that holds it. The shortest range comes first, so that small gaps are filled and long ones are
+   kept to sell. Ties go in the index's order.
+2. **`fits with 1 move`** gives a plan with the fewest moves. On arrival and at each move, the party
+   takes the site where it can stay longest, counting only the stay's own nights, and stays as long
+   as it can. Ties go as in 1. A plan may return to an earlier site.
+3. **`no room`** lists the nights of the stay that have no free site, in lines such as
+   `nothing free 2028-03-03 (1 night)`. It goes to standard output like the others, but exits with 5.
+
+`find` refuses a bad date or a departure that isn't after the arrival, then whatever `unpack`
+refuses, and then a stay with any night outside the file's season. A party may depart on the day
+after the season's last night.
 
 ## The calendar
 It's UTF-8 text, like [examples/winter.txt](examples/winter.txt). Dates are written as YYYY-MM-DD,
@@ -77,7 +110,7 @@ write `# Site flooded`, or put the comment at the end of the dates. And it misse
 been deleted, or changed in another way, as to `# Site B` or `# old site B`. Those dates still go to
 the site above.
 
-Only `pack` makes these two refusals. `unpack` takes an index with either slip in it.
+Only `pack` makes these two refusals. `unpack` and `find` take an index with either slip in it.
 
 ## The packed file
 It has a 49-byte header with the season, the number of sites and a SHA-256 fingerprint of the index,
@@ -85,7 +118,8 @@ then the bits, and then a CRC-32. [src/packed_file.stet](src/packed_file.stet) h
 
 ## What's proved
 These hold for every input. [src/written.stet](src/written.stet) says what a calendar's lines mean,
-and [src/guarantees.stet](src/guarantees.stet) has the rules that span both commands.
+[src/guarantees.stet](src/guarantees.stet) has the rules that span `pack` and `unpack`, and
+[src/search.stet](src/search.stet) has those for `find`.
 
 **Reading a calendar**
 - No line is skipped unless it's blank or a comment. Each line of dates is read as the keyword and
@@ -110,18 +144,31 @@ and [src/guarantees.stet](src/guarantees.stet) has the rules that span both comm
   wrong. That's always so if one byte has changed, or if it has been cut short or added to. Wider
   damage could leave the CRC-32 matching, about once in four billion times.
 
+**Finding room**
+- No site is offered for a night on which the packed file doesn't have it free.
+- If any sites are free for the whole stay, the answer lists just those, once each, with their whole
+  ranges, in the order above.
+- A plan covers each night of the stay exactly once, and no other night, and no plan has fewer
+  moves. Its sites are chosen by the rule above, ties included.
+- For a stay in the season, the answer is `no room` exactly when one of its nights has no free site.
+  It lists just those nights, in ranges that are in order and don't touch. Any other stay is refused.
+
 **The commands**
 - `unpack` prints the report for the two files that it read, byte for byte, with each site's ranges
   under that site's name. If it refuses them, it prints no nights. It never changes a file.
+- `find` prints the answer for the two files that it read and the dates in its options, byte for
+  byte, with each range or part of a plan under its own site's name. If it refuses the files, or a
+  stay outside the season, it prints no answer. It never changes a file.
 - `pack` only writes by calling `save`, with the packing of the calendar that it read, and only once
   the system has said that the output isn't that calendar.
 - If the output is a file with anything in it, `pack` only saves once it has seen that the file
   begins as a packed one does, or, for a standard stream, that it isn't a calendar or a site index.
   Another program could still change the file between that look and the save.
-- Once it has started, neither exits with 0 unless it has done that, and `save` never hides a write
-  that failed. Neither refuses its files for any reason but those above, a bad line, or a failure to
-  read or write.
-- No input can make either panic, though both hold their files in memory, which can run out.
+- Once it has started, no command exits with 0 unless it has done that, and `save` never hides a
+  write that failed. The exit code is 5 exactly when `find` has printed a whole `no room` answer.
+- No command refuses its files for any reason but those above, a bad line, or a failure to read or
+  write.
+- No input can make a command panic, though each holds its files in memory, which can run out.
 
 The proofs rely on Stet's libraries for dates, SHA-256, CRC-32 and Unicode, which includes
 splitting a line into words.
@@ -129,7 +176,8 @@ splitting a line into words.
 ## What's only tested
 - Which names count as the same, and which comments count as switched-off sites.
 - Which characters a line or a name may have.
-- Reading the command line, the messages, and which exit code each kind of failure gets.
+- Reading the command line, the messages, which refusal comes first, and which exit code each kind
+  of failure gets.
 - The order of the bits in a byte, and that files packed by earlier versions are still read. A
   sample file is compared byte for byte.
 - That `save` writes those bytes, and leaves the old file or the new one after a kill, a power cut,
@@ -137,5 +185,5 @@ splitting a line into words.
 - That the calendar is recognized under another name, such as a link.
 - Which names are standard streams, and that `save` adds to those.
 
-Both commands are also compared with a separate model, which does its own date arithmetic, around
-the turn of the year, leap days and the year 2100.
+All three commands are also compared with a separate model, which does its own date arithmetic,
+around the turn of the year, leap days and the year 2100.

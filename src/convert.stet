@@ -1,5 +1,5 @@
-// All that the two commands work out, from the bytes that they read. guarantees.stet has the rules
-// that span both.
+// All that packing and unpacking work out, from the bytes that were read. guarantees.stet has the
+// rules that span both.
 import ./availability { Availability }
 import ./calendar { Calendar }
 import ./entries { Line, read_lines }
