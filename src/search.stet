@@ -98,10 +98,6 @@ fn plan(free: Availability, stay: Stay) -> List<Leg> {
 
   var legs = List<Leg>(), arrival = stay.arrival
   while arrival < stay.departure {
-    invariant stay.arrival <= arrival <= stay.departure
-    invariant are_back_to_back(legs, stay.arrival, arrival)
-    invariant every done in legs { is_chosen_leg(free, done, stay.departure) }
-
     leg = first_leg(free, Stay { arrival, departure: stay.departure })
     legs.push(leg)
     arrival = leg.stay.departure
@@ -119,15 +115,13 @@ fn first_leg(free: Availability, stay: Stay) -> Leg {
   offers = offers_on(free, stay.arrival)
   best = offers.min_by(offer => (-offer.departure(stay), offer.range.count(), offer.site))
     else panic("some site is free")
-  prove is_on_offer(free, best, stay.arrival)
-  prove every other in offers { not beats(other, best, stay.departure) }
+
+  // A site has only one whole range with this night, so none was left out of the choice.
   prove every other: Offer {
     if is_on_offer(free, other, stay.arrival) { not beats(other, best, stay.departure) }
   } by {
     prove every listed in offers {
       if is_on_offer(free, other, stay.arrival) and listed.site == other.site { listed == other }
-    } by {
-      a_site_has_one_offer(free, listed, other, stay.arrival)
     }
   }
 

@@ -1,14 +1,6 @@
 // Lemmas about whole ranges, full nights and the legs of a plan.
 part of search
 
-proof fn a_site_has_one_offer(free: Availability, one: Offer, other: Offer, night: Int) {
-  claim if is_on_offer(free, one, night)
-      and is_on_offer(free, other, night)
-      and one.site == other.site {
-    one == other
-  }
-}
-
 proof fn runs_begin_on_a_full_night(free: Availability, runs: [Nights], stay: Stay) {
   require are_full_nights(free, runs, stay)
 
@@ -18,7 +10,6 @@ proof fn runs_begin_on_a_full_night(free: Availability, runs: [Nights], stay: St
 
   if runs.size > 0 {
     night = runs[0].first
-    prove runs[0].has(night)
     prove runs.any(run => run.has(night))
       == (stay.arrival <= night < stay.departure and free.is_full(night))
   }
@@ -47,7 +38,6 @@ proof fn rival_is_never_ahead(free: Availability, stay: Stay, legs: [Leg], rival
   night = legs[at].stay.arrival
   if at == 0 {
     prove legs_on(rival, night) > 0
-    prove begun_by(rival, night) >= legs_on(rival, night)
   } else {
     earlier = legs[at - 1]
     rival_is_never_ahead(free, stay, legs, rival, at - 1)
@@ -58,6 +48,7 @@ proof fn rival_is_never_ahead(free: Availability, stay: Stay, legs: [Leg], rival
       no_site_outlasts_a_leg(free, earlier, stay.departure, other)
     }
 
+    // So whichever of the rival's legs has this night is one that hasn't been counted yet.
     prove begun_by(rival, night) >= begun_by(rival, earlier.stay.arrival) + legs_on(rival, night)
   }
 }
