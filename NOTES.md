@@ -1,7 +1,11 @@
 # Notes
 
 ## Open questions
-None.
+- **May `--prefer` cost the party an extra move?** The ticket has the party take the preferred site
+  whenever it's free on arrival or at a move, but rule 9 says that no plan has fewer moves. Say that
+  A is free for a stay's first night, B for its first two, and C for its last one of three. Today's
+  plan is B, C, and with `--prefer A` the ticket's would be A, B, C. The ticket doesn't mention
+  rule 9, so it's kept: the preferred site is passed over just where taking it would add a move.
 
 ## Rules that must always hold
 1. A site is free on a night exactly when it's open, not closed and not booked. So nobody is
@@ -18,12 +22,14 @@ None.
 7. A pack never replaces a file that has anything in it, unless it begins as a packed file does. A
    file that standard output is redirected to is outside this rule.
 8. `find` never offers a site for a night on which it isn't free, and lists every site that's free
-   for the whole stay.
+   for the whole stay. That holds with `--prefer` too.
 9. A plan covers each night of the stay exactly once, and no other night, and no plan has fewer
-   moves.
+   moves, even with `--prefer`.
 10. `find` says `no room` exactly when some night of the stay has no free site. It refuses a stay
     with a night outside the season, since the file knows nothing of that night.
 11. `find` changes no file.
+12. `--prefer` means the one site that has that name, or is refused. It never picks another.
+13. Without `--prefer`, no site is favored: the free nights and the index's order alone decide.
 
 ## Other rules that a user would notice
 - Dates may run over the season's edge, and only the nights inside it are packed. A line with no
@@ -55,3 +61,4 @@ None.
   no nights at all.
 - `find` checks for a missing option, then `--arrive`, then `--depart`, before it reads any file.
 - `find` can't ask for the night of 9999-12-31, since a calendar wouldn't take the next day's date.
+- A preferred name that begins with a dash may have to be joined to its option, as in `--prefer=-A`.
