@@ -1,8 +1,15 @@
 // The site index is the sites' names, in order. A packed file's bits only make sense against the
 // index that it was made with, so it records that index's fingerprint.
 import sha256
+import ./entries { name_key }
 
 pub const fingerprint_size = 32
+
+// Returns the position of the site with this name, by the rule that tells repeated sites.
+pub fn position_of(index: [Text], name: Str) -> Size? {
+  key = name_key(name)
+  index.find_where(listed_name => name_key(listed_name) == key)
+}
 
 pub fn fingerprint(index: [Text]) -> [u8; fingerprint_size] {
   claim result == digest_of(index)

@@ -1,4 +1,5 @@
 import codec
+import ./calendar
 
 // Files that are already packed depend on this value, which another SHA-256 program worked out.
 test "a known index has its known fingerprint" {
@@ -9,4 +10,48 @@ test "a known index has its known fingerprint" {
 test "adding, removing, reordering or renaming a site changes the fingerprint" {
   changed: List<List<Text>> = [["A1", "2", "B"], ["A1"], ["2", "A1"], ["a1", "2"], ["A", "12"]]
   for index in changed { expect fingerprint(index) != fingerprint(["A1", "2"]) }
+}
+
+test "a site is found by its whole name, whatever the case, the spacing or what can't be seen" {
+  index: List<Text> = ["Cabin #20", "Cabin #2", "Cr\u{e8}te", "A\u{200d}B"]
+  for name in ["Cabin #2", "cabin  #2", " CABIN\t#2 ", "Cabin\u{a0}#2", "Ca\u{200b}bin #2"] {
+    expect position_of(index, name) == 1
+  }
+
+  expect position_of(index, "CRE\u{300}TE") == 2
+  expect position_of(index, "ab") == 3
+  for name in ["Cabin", "#2", "Cabin#2", "Cabin #200", "Crete", "\u{410}B", "", " ", "\u{200b}"] {
+    expect position_of(index, name) is none
+  }
+}
+
+test "a name finds a site just when a calendar would refuse it as a repeat of that site" {
+  names: List<Text> = [
+    "\u{e9} 1",
+    "E\u{301}\u{2003}1",
+    "e\u{200b}\u{301} 1",
+    "\u{c9} \u{ad} 1",
+    "e 1",
+    "\u{e9}1",
+    "\u{e9}\u{200b}1",
+    "\u{e9} 1 # by the lake",
+    "Stra\u{df}e",
+    "STRASSE",
+    "1",
+    "\u{ff11}",
+    "a\u{323}\u{307}",
+    "a\u{307}\u{323}",
+    "a\u{307}\u{34f}\u{323}",
+  ]
+  for name in names {
+    index = calendar.read_index("site {name}")
+    for other in names {
+      both = "site {name}\nsite {other}"
+      if position_of(index, other) is none {
+        expect calendar.read_index(both).size == 2
+      } else {
+        expect calendar.read_index(both) fails calendar.Mistake.repeated_site(2, 1)
+      }
+    }
+  }
 }
