@@ -61,4 +61,4 @@
   no nights at all.
 - `find` checks for a missing option, then `--arrive`, then `--depart`, before it reads any file.
 - `find` can't ask for the night of 9999-12-31, since a calendar wouldn't take the next day's date.
-- A preferred name that begins with a dash may have to be joined to its option, as in `--prefer=-A`.
+- `--prefer` takes the next argument as the name, even if it begins with a dash.

@@ -11,6 +11,7 @@ import ./nights { Night, Stay, date_text }
 import ./packed_file { signature }
 import ./report
 import ./search
+import ./site_index
 
 // A save adds to these, and doesn't replace the file that they may be redirected to.
 const standard_streams: List<Text> = [
@@ -32,9 +33,10 @@ data Unpack {
 }
 
 data Find {
-  sites: cli.File,  // the site index: today's calendar, or just its site lines
-  arrive: Text,     // the day of arrival, as YYYY-MM-DD
-  depart: Text,     // the day of departure, whose night isn't part of the stay
+  sites: cli.File,       // the site index: today's calendar, or just its site lines
+  arrive: Text,          // the day of arrival, as YYYY-MM-DD
+  depart: Text,          // the day of departure, whose night isn't part of the stay
+  prefer: cli.AnyText?,  // the whole name of a site that the party has asked for
 }
 
 Command is cli.Cli
@@ -42,7 +44,10 @@ Pack is cli.Cli { out as "-o --out FILE" }
 Unpack is cli.Cli { sites as "-s --sites CALENDAR" }
 
 Find is cli.Cli {
-  sites as "-s --sites CALENDAR", arrive as "--arrive DATE", depart as "--depart DATE"
+  sites as "-s --sites CALENDAR",
+  arrive as "--arrive DATE",
+  depart as "--depart DATE",
+  prefer as "--prefer NAME"
 }
 
 // How a command ends if nothing goes wrong.
@@ -206,7 +211,7 @@ fn load(source: cli.File, sites: cli.File) -> Unpacked {
   }
 }
 
-fn find(source: cli.File, sites: cli.File, stay: Stay) -> Outcome {
+fn find(source: cli.File, sites: cli.File, stay: Stay, prefer: cli.AnyText?) -> Outcome {
   claim never uses files except [files.read]
 
   // It prints the answer for the file and the index that it read, and nothing else.
@@ -216,33 +221,46 @@ fn find(source: cli.File, sites: cli.File, stay: Stay) -> Outcome {
         file_path == source.path()
           and index_path == sites.path()
           and convert.unpack(file, text) returns unpacked
-          and search.find_room(unpacked.free, stay) returns answer
+          and read_preferred(prefer, unpacked.index) returns preferred
+          and search.find_room(unpacked.free, stay, preferred) returns answer
           and io.printed() == report.answer_text(stay, answer, unpacked.index)
           and (result == :no_room) == (answer is :no_room(_))
       }
     }
   }
 
-  // It only refuses what can't be unpacked or a stay outside the season, and then prints nothing.
+  // It only refuses what can't be unpacked, a name that no site has, or a stay outside the season,
+  // and then prints nothing.
   claim if fails Refusal(_) {
     io.printed() == [] and any io.read(file_path, _) returned file {
       any io.read(index_path, _) returned text {
         file_path == source.path()
           and index_path == sites.path()
-          and if convert.unpack(file, text) returns unpacked {
-            search.find_room(unpacked.free, stay) fails
-          }
+          and if convert.unpack(file, text) returns unpacked
+              and read_preferred(prefer, unpacked.index) returns preferred {
+                search.find_room(unpacked.free, stay, preferred) fails
+              }
       }
     }
   }
 
   unpacked = load(source, sites)
-  answer = search.find_room(unpacked.free, stay) catch e {
+  preferred = read_preferred(prefer, unpacked.index)
+  answer = search.find_room(unpacked.free, stay, preferred) catch e {
     fail refusal(:cannot_run, source, "{e}")
   }
 
   report.print_answer(stay, answer, unpacked.index)
   if answer is :no_room(_) { :no_room } else { :done }
+}
+
+// Returns the position of the site that the option names, or none if the option was left out.
+fn read_preferred(prefer: cli.AnyText?, index: [Text]) -> Size? {
+  name = (try prefer).text()
+  site = site_index.position_of(index, name)
+    else fail Refusal { trouble: :cannot_run, message: "--prefer: no site is named \"{name}\"" }
+
+  site
 }
 
 fn read_stay(arrive: Str, depart: Str) -> Stay {
@@ -279,23 +297,24 @@ fn run(command: Command) -> Outcome {
     command is :unpack(named, options) and source == named and sites == options.sites
   }
 
-  claim before find(source, sites, stay) {
+  claim before find(source, sites, stay, prefer) {
     command is :find(named, options)
       and source == named
       and sites == options.sites
       and are_dates_of(stay, options.arrive, options.depart)
+      and prefer == options.prefer
   }
 
   claim if succeeds {
     (result == :done and (pack returned _ or unpack returned _))
-      or any find(_, _, _) returned outcome { result == outcome }
+      or any find(_, _, _, _) returned outcome { result == outcome }
   }
 
   match command {
     :pack(source, options) => pack(source, options.out)
     :unpack(source, options) => unpack(source, options.sites)
     :find(source, options) =>
-      return find(source, options.sites, read_stay(options.arrive, options.depart))
+      return find(source, options.sites, read_stay(options.arrive, options.depart), options.prefer)
   }
 
   :done

@@ -555,3 +555,125 @@ test "find matches the model" (start: model.Start, seed: u32) with scenarios {
     }
   })
 }
+
+const holiday = """
+  season 2027-12-26 through 2028-01-10
+  site Pine
+    open 2027-12-26 through 2028-01-07
+    booked 2027-12-31 departs 2028-01-03
+  site Cabin #2
+    open 2027-12-26 through 2028-01-05
+    booked 2027-12-30 departs 2028-01-04
+  site Alder
+    open 2027-12-27 through 2028-01-03
+    booked 2027-12-28 departs 2027-12-29
+  """
+
+fn with_holiday_packed(scene: fn()) {
+  with_tool(() => {
+    write_file("holiday.txt", holiday)
+    expect run_command("pack holiday.txt --out holiday.camp") == CommandResult {}
+    scene()
+  })
+}
+
+fn prefer_on_holiday(name: Str, arrive: Str, depart: Str) -> CommandResult {
+  run_command(
+    "find holiday.camp --sites holiday.txt --arrive {arrive} --depart {depart} --prefer '{name}'"
+  )
+}
+
+test "the preferred site is listed first, as the index spells it" with scenarios {
+  stdout = """
+    stay 2027-12-27 departs 2027-12-28 (1 night)
+    fits 3 sites
+
+    site Pine
+      free 2027-12-26 through 2027-12-30 (5 nights)
+
+    site Alder
+      free 2027-12-27 (1 night)
+
+    site Cabin #2
+      free 2027-12-26 through 2027-12-29 (4 nights)
+
+    """
+  with_holiday_packed(() => {
+    for name in ["Pine", " PINE "] {
+      expect prefer_on_holiday(name, "2027-12-27", "2027-12-28") == CommandResult { stdout }
+    }
+  })
+}
+
+test "a preferred site that doesn't fit leaves the list as it was" with scenarios {
+  stdout = """
+    stay 2027-12-30 departs 2027-12-31 (1 night)
+    fits 2 sites
+
+    site Pine
+      free 2027-12-26 through 2027-12-30 (5 nights)
+
+    site Alder
+      free 2027-12-29 through 2028-01-03 (6 nights)
+
+    """
+  with_holiday_packed(() => {
+    expect prefer_on_holiday("Cabin #2", "2027-12-30", "2027-12-31") == CommandResult { stdout }
+  })
+}
+
+test "a preferred site leaves no room as it was" with scenarios {
+  stdout = """
+    stay 2028-01-07 departs 2028-01-10 (3 nights)
+    no room
+      nothing free 2028-01-08 through 2028-01-09 (2 nights)
+
+    """
+  with_holiday_packed(() => {
+    expect prefer_on_holiday("Pine", "2028-01-07", "2028-01-10")
+      == CommandResult { exit_code: 5, stdout }
+  })
+}
+
+test "a name that no site has is refused, before a stay that's outside the season" with scenarios {
+  with_holiday_packed(() => {
+    for name in ["Cabin", "Pine 2", "birch  Grove", "-x", "", " "] {
+      for (arrive, depart) in [("2027-12-27", "2027-12-28"), ("2028-01-10", "2028-01-12")] {
+        expect prefer_on_holiday(name, arrive, depart)
+          == refused(2, "--prefer: no site is named \"{name}\"")
+      }
+    }
+
+    expect prefer_on_holiday("Pine", "2028-01-10", "2028-01-12") == refused(
+      2,
+      "holiday.camp: the stay has a night outside this file's season, "
+        + "which is 2027-12-26 through 2028-01-10",
+    )
+  })
+}
+
+test "what unpack refuses comes before a name that no site has" with scenarios {
+  with_holiday_packed(() => {
+    write_file("cut.camp", cut_short)
+    write_file("nameless.txt", "site")
+    write_file("sorted.txt", "site Alder\nsite Cabin #2\nsite Pine\n")
+    for (files, exit_code) in [
+      ("holiday.camp -s nameless.txt", 1),
+      ("holiday.camp -s none.txt", 2),
+      ("cut.camp -s holiday.txt", 3),
+      ("holiday.camp -s sorted.txt", 4),
+    ] {
+      for name in ["Birch", "''"] {
+        found = run_command("find {files} --arrive 2027-12-27 --depart 2027-12-28 --prefer {name}")
+        expect found == run_command("unpack {files}")
+        expect found.exit_code == exit_code and found.stdout == ""
+      }
+    }
+  })
+}
+
+test "the help shows --prefer" with scenarios {
+  with_tool(() => {
+    expect run_command("find --help").stdout.contains("--prefer NAME")
+  })
+}

@@ -30,7 +30,8 @@ OutsideSeason is Shown {
   }
 }
 
-pub fn find_room(free: Availability, stay: Stay) -> Answer {
+// `preferred` is the position of the site that the party has asked for, if any.
+pub fn find_room(free: Availability, stay: Stay, preferred: Size?) -> Answer {
   claim succeeds == (free.season.first <= stay.arrival and stay.departure <= free.season.last + 1)
 
   // It gives the first kind of answer that applies.
@@ -42,7 +43,7 @@ pub fn find_room(free: Availability, stay: Stay) -> Answer {
     (result is :no_room(_)) == any night in stay.arrival..stay.departure { free.is_full(night) }
   }
 
-  claim if succeeds and result is :fits(offers) { are_all_that_fit(free, offers, stay) }
+  claim if succeeds and result is :fits(offers) { are_all_that_fit(free, offers, stay, preferred) }
   claim if succeeds and result is :moves(legs) { is_chosen_plan(free, legs, stay) }
   claim if succeeds and result is :no_room(runs) { are_full_nights(free, runs, stay) }
 
@@ -51,7 +52,7 @@ pub fn find_room(free: Availability, stay: Stay) -> Answer {
     fail OutsideSeason { season: free.season }
   }
 
-  offers = offers_for(free, stay)
+  offers = offers_for(free, stay, preferred)
   if not offers.is_empty() { return :fits(offers) }
 
   full = free.full_runs(wanted)
@@ -59,14 +60,14 @@ pub fn find_room(free: Availability, stay: Stay) -> Answer {
   if full.is_empty() { :moves(plan(free, stay)) } else { :no_room(full) }
 }
 
-// Returns the sites that are free for the whole stay. The shortest range comes first, so that small
-// gaps are filled and long ones are kept to sell.
-fn offers_for(free: Availability, stay: Stay) -> List<Offer> {
+// Returns the sites that are free for the whole stay. After the preferred one, the shortest range
+// comes first, so that small gaps are filled and long ones are kept to sell.
+fn offers_for(free: Availability, stay: Stay, preferred: Size?) -> List<Offer> {
   require free.season.has(stay.arrival)
-  claim are_all_that_fit(free, result, stay)
+  claim are_all_that_fit(free, result, stay, preferred)
 
   fitting = offers_on(free, stay.arrival).filter(offer => offer.range.has(stay.departure - 1))
-  fitting.sorted_by(offer => (offer.range.count(), offer.site))
+  fitting.sorted_by(offer => (offer.site != preferred, offer.range.count(), offer.site))
 }
 
 // Returns the sites that are free on the night, in the index's order.
@@ -132,30 +133,40 @@ fn first_leg(free: Availability, stay: Stay) -> Leg {
 fn Offer.departure(self, stay: Stay) -> Night { min(@range.last + 1, stay.departure) }
 
 // These three say what a party can rely on in a plan, whatever the rule that chose its sites.
-pub proof fn a_plan_has_only_free_nights(free: Availability, stay: Stay) {
-  claim if find_room(free, stay) returns answer and answer is :moves(legs) {
+pub proof fn a_plan_has_only_free_nights(free: Availability, stay: Stay, preferred: Size?) {
+  claim if find_room(free, stay, preferred) returns answer and answer is :moves(legs) {
     every leg in legs { has_room(free, leg.site, leg.stay) }
   }
 }
 
-pub proof fn a_plan_covers_each_night_once(free: Availability, stay: Stay, night: Int) {
-  claim if find_room(free, stay) returns answer and answer is :moves(legs) {
+pub proof fn a_plan_covers_each_night_once(
+  free: Availability,
+  stay: Stay,
+  preferred: Size?,
+  night: Int,
+) {
+  claim if find_room(free, stay, preferred) returns answer and answer is :moves(legs) {
     legs_on(legs, night) == if stay.arrival <= night < stay.departure { 1 } else { 0 }
   }
 
-  if find_room(free, stay) returns answer and answer is :moves(legs) {
+  if find_room(free, stay, preferred) returns answer and answer is :moves(legs) {
     back_to_back_legs_cover_once(legs, stay.arrival, stay.departure, night)
   }
 }
 
-pub proof fn no_plan_has_fewer_moves(free: Availability, stay: Stay, rival: [Leg]) {
+pub proof fn no_plan_has_fewer_moves(
+  free: Availability,
+  stay: Stay,
+  preferred: Size?,
+  rival: [Leg],
+) {
   require houses_party(free, rival, stay)
 
-  claim if find_room(free, stay) returns answer and answer is :moves(legs) {
+  claim if find_room(free, stay, preferred) returns answer and answer is :moves(legs) {
     legs.size <= rival.size
   }
 
-  if find_room(free, stay) returns answer and answer is :moves(legs) {
+  if find_room(free, stay, preferred) returns answer and answer is :moves(legs) {
     rival_is_never_ahead(free, stay, legs, rival, legs.size - 1)
   }
 }
@@ -186,7 +197,16 @@ spec fn comes_before(one: Offer, other: Offer) -> Bool {
   longer_by < 0 or (longer_by == 0 and one.site < other.site)
 }
 
-spec fn are_all_that_fit(free: Availability, offers: [Offer], stay: Stay) -> Bool {
+spec fn is_listed_before(one: Offer, other: Offer, preferred: Size?) -> Bool {
+  other.site != preferred and (one.site == preferred or comes_before(one, other))
+}
+
+spec fn are_all_that_fit(
+  free: Availability,
+  offers: [Offer],
+  stay: Stay,
+  preferred: Size?,
+) -> Bool {
   (every offer in offers {
     is_on_offer(free, offer, stay.arrival) and has_room(free, offer.site, stay)
   })
@@ -194,7 +214,7 @@ spec fn are_all_that_fit(free: Availability, offers: [Offer], stay: Stay) -> Boo
       if has_room(free, site, stay) { offers.any(offer => offer.site == site) }
     })
     and every later in 0..offers.size {
-      every earlier in 0..later { comes_before(offers[earlier], offers[later]) }
+      every earlier in 0..later { is_listed_before(offers[earlier], offers[later], preferred) }
     }
 }
 

@@ -1,13 +1,14 @@
 import ./bits
 
 // Each row is a site, with an o for each night that it's free. Nights count from 0.
-fn search(rows: [Str], arrival: Night, departure: Night) -> Answer {
+fn search(rows: [Str], arrival: Night, departure: Night, preferred: Size? = none) -> Answer {
   cells = rows.join("")
   var bitmap = List.filled(bits.bytes_for(cells.size), u8(0))
   for at, cell in cells.bytes { bits.fill(edit bitmap, at, at + 1, cell == 'o') }
 
   season = Nights { first: 0, last: rows[0].size - 1 }
-  find_room(Availability { season, site_count: rows.size, bitmap }, Stay { arrival, departure })
+  free = Availability { season, site_count: rows.size, bitmap }
+  find_room(free, Stay { arrival, departure }, preferred)
 }
 
 fn offer(site: Size, first: Night, last: Night) -> Offer {
@@ -46,4 +47,11 @@ test "a stay may have the whole season, but no night outside it" {
   expect search(["ooo"], 0, 3) == :fits([offer(0, 0, 2)])
   (arrival, departure) = each((-1, 1), (2, 4), (-1, 4), (-2, 0), (3, 4))
   expect search([each("ooo", "...")], arrival, departure) fails OutsideSeason { .. }
+}
+
+test "the preferred site is listed first if it fits, and the others keep their order" {
+  rows = ["oooooo", "..ooo.", "ooo.oo", ".ooo.o", "o.oo.."]
+  expect search(rows, 2, 4, preferred: 3)
+    == :fits([offer(3, 1, 3), offer(4, 2, 3), offer(1, 2, 4), offer(0, 0, 5)])
+  expect search(rows, 2, 4, preferred: 2) == search(rows, 2, 4)
 }
