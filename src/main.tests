@@ -622,6 +622,40 @@ test "a preferred site that doesn't fit leaves the list as it was" with scenario
   })
 }
 
+test "a plan starts on the preferred site, though another would last longer" with scenarios {
+  stdout = """
+    stay 2027-12-28 departs 2028-01-02 (5 nights)
+    fits with 1 move
+
+    site Cabin #2
+      stay 2027-12-28 departs 2027-12-30 (2 nights)
+
+    site Alder
+      stay 2027-12-30 departs 2028-01-02 (3 nights)
+
+    """
+  with_holiday_packed(() => {
+    expect prefer_on_holiday("cabin  #2", "2027-12-28", "2028-01-02") == CommandResult { stdout }
+  })
+}
+
+test "a plan moves to the preferred site, but no sooner than it has to move" with scenarios {
+  stdout = """
+    stay 2027-12-31 departs 2028-01-06 (6 nights)
+    fits with 1 move
+
+    site Alder
+      stay 2027-12-31 departs 2028-01-04 (4 nights)
+
+    site Pine
+      stay 2028-01-04 departs 2028-01-06 (2 nights)
+
+    """
+  with_holiday_packed(() => {
+    expect prefer_on_holiday("Pine", "2027-12-31", "2028-01-06") == CommandResult { stdout }
+  })
+}
+
 test "a preferred site leaves no room as it was" with scenarios {
   stdout = """
     stay 2028-01-07 departs 2028-01-10 (3 nights)

@@ -57,7 +57,7 @@ pub fn find_room(free: Availability, stay: Stay, preferred: Size?) -> Answer {
 
   full = free.full_runs(wanted)
   proof runs_begin_on_a_full_night(free, full, stay)
-  if full.is_empty() { :moves(plan(free, stay)) } else { :no_room(full) }
+  if full.is_empty() { :moves(plan(free, stay, preferred)) } else { :no_room(full) }
 }
 
 // Returns the sites that are free for the whole stay. After the preferred one, the shortest range
@@ -90,21 +90,56 @@ fn offers_on(free: Availability, night: Night) -> List<Offer> {
   offers
 }
 
-// Each leg outlasts every range that was on offer when it began. So no range is looked at twice,
-// and however many moves there are, the work grows no faster than the bitmap.
-fn plan(free: Availability, stay: Stay) -> List<Leg> {
+// Each leg outlasts every range that was looked at when it began. So however many moves there are,
+// the work grows no faster than the bitmap.
+fn plan(free: Availability, stay: Stay, preferred: Size?) -> List<Leg> {
   require free.season.has(stay.arrival), free.season.has(stay.departure - 1)
   proved require every night in stay.arrival..stay.departure { not free.is_full(night) }
   claim is_chosen_plan(free, result, stay)
 
+  var earliest: List<Night> = if preferred is none { [] } else { earliest_departures(free, stay) }
   var legs = List<Leg>(), arrival = stay.arrival
   while arrival < stay.departure {
-    leg = first_leg(free, Stay { arrival, departure: stay.departure })
+    rest = Stay { arrival, departure: stay.departure }
+    leg = if preferred is some(site) {
+      first_leg_preferring(free, rest, site, earliest.pop() else panic("each leg has a day"))
+    } else {
+      first_leg(free, rest)
+    }
+
     legs.push(leg)
     arrival = leg.stay.departure
   }
 
   legs
+}
+
+// For each leg of a plan with the fewest moves, returns the earliest day on which it could end
+// without adding a move. It works back from the departure, so the last leg's day comes first.
+fn earliest_departures(free: Availability, stay: Stay) -> List<Night> {
+  require free.season.has(stay.arrival), free.season.has(stay.departure - 1)
+  proved require every night in stay.arrival..stay.departure { not free.is_full(night) }
+
+  var days = List<Night>(), day = stay.departure
+  while day > stay.arrival {
+    days.push(day)
+    offers = offers_on(free, day - 1)
+    first_free = offers.min_by(offer => offer.range.first) else panic("some site is free")
+    day = first_free.range.first
+  }
+
+  days
+}
+
+// Takes the preferred site if it's free, unless the party would have to leave it before `earliest`.
+fn first_leg_preferring(free: Availability, stay: Stay, site: Size, earliest: Night) -> Leg {
+  require site < free.site_count, free.season.has(stay.arrival)
+  proved require not free.is_full(stay.arrival)
+
+  range = free.free_run_at(site, stay.arrival) else return first_leg(free, stay)
+  departure = Offer { site, range }.departure(stay)
+  if departure < earliest { return first_leg(free, stay) }
+  Leg { site, stay: Stay { arrival: stay.arrival, departure } }
 }
 
 // Takes the site where the party can stay longest, counting only the stay's own nights.

@@ -55,3 +55,24 @@ test "the preferred site is listed first if it fits, and the others keep their o
     == :fits([offer(3, 1, 3), offer(4, 2, 3), offer(1, 2, 4), offer(0, 0, 5)])
   expect search(rows, 2, 4, preferred: 2) == search(rows, 2, 4)
 }
+
+test "a plan takes the preferred site on arrival and at each move, for as long as it's free" {
+  rows = ["ooo......", "..oooo...", "......ooo", "oo....ooo"]
+  expect search(rows, 0, 8) == :moves([leg(0, 0, 3), leg(1, 3, 6), leg(2, 6, 8)])
+  expect search(rows, 0, 8, preferred: 3) == :moves([leg(3, 0, 2), leg(1, 2, 6), leg(3, 6, 8)])
+}
+
+test "a party doesn't leave a site early to reach the preferred one" {
+  expect search(["ooo..", ".oooo"], 0, 5, preferred: 1) == :moves([leg(0, 0, 3), leg(1, 3, 5)])
+}
+
+test "the preferred site is passed over where it would add a move, and only there" {
+  expect search(["o..", "oo.", "..o"], 0, 3, preferred: 0) == :moves([leg(1, 0, 2), leg(2, 2, 3)])
+  expect search(["....o", "..oo.", "oo...", "o...o"], 0, 5, preferred: 3)
+    == :moves([leg(2, 0, 2), leg(1, 2, 4), leg(3, 4, 5)])
+}
+
+test "a move that the preferred site would add counts even if it comes much later" {
+  expect search(["o.....", "oo....", ".oo...", "..oo..", "...oo.", "....oo"], 0, 6, preferred: 0)
+    == :moves([leg(1, 0, 2), leg(3, 2, 4), leg(5, 4, 6)])
+}
