@@ -535,15 +535,20 @@ test "a stay with a night outside the season is refused" with scenarios {
 }
 
 // Generated calendars would seldom call for a plan or have ties, so each night is drawn by itself.
-test "find matches the model" (start: model.Start, seed: u32) with scenarios {
-  var rng = random.new(seed)
+fn random_grid(start: model.Start, edit rng: random.Rng) -> model.Grid {
   length = 1 + rng.below(30)
   percent_free = 20 + rng.below(70)
   rows = List.filled_by(
     1 + rng.below(8),
     _ => List.filled_by(length, _ => rng.below(100) < percent_free),
   )
-  grid = model.Grid { start, rows }
+  model.Grid { start, rows }
+}
+
+test "find matches the model" (start: model.Start, seed: u32) with scenarios {
+  var rng = random.new(seed)
+  grid = random_grid(start, edit rng)
+  length = grid.rows[0].size
   with_tool(() => {
     write_file("calendar", grid.calendar())
     expect run_command("pack calendar -o packed") == CommandResult {}
@@ -709,5 +714,24 @@ test "what unpack refuses comes before a name that no site has" with scenarios {
 test "the help shows --prefer" with scenarios {
   with_tool(() => {
     expect run_command("find --help").stdout.contains("--prefer NAME")
+  })
+}
+
+test "find matches the model, whichever site is preferred" (start: model.Start, seed: u32)
+    with scenarios {
+  var rng = random.new(seed)
+  grid = random_grid(start, edit rng)
+  length = grid.rows[0].size
+  with_tool(() => {
+    write_file("calendar", grid.calendar())
+    expect run_command("pack calendar -o packed") == CommandResult {}
+    for site in 0..grid.rows.size {
+      arrival = rng.below(length.ceil_div(2))
+      departure = length - rng.below(length - arrival)
+      dates = "--arrive {model.date(start, arrival)} --depart {model.date(start, departure)}"
+      (exit_code, stdout) = grid.answer(arrival, departure, site)
+      expect run_command("find packed -s calendar {dates} --prefer {site}")
+        == CommandResult { exit_code, stdout }
+    }
   })
 }

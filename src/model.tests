@@ -187,12 +187,28 @@ fn stay_line(start: Start, from: Int, end: Int) -> Text {
   "stay {date(start, from)} departs {date(start, end)} ({counted(end - from, "night")})\n"
 }
 
+// For each day up to the departure, returns the fewest legs in which the stay could be finished
+// from then. It tries every site for every length of time.
+fn Grid.legs_needed(self, departure: Int) -> List<Int> {
+  var needed = List.filled_by(departure + 1, day => departure - day)
+  for from in reverse 0..departure {
+    for vacancy in @vacancies(from) {
+      for end in from + 1..=min(vacancy.end, departure) {
+        needed[from] = min(needed[from], 1 + needed[end])
+      }
+    }
+  }
+
+  needed
+}
+
 // Returns the exit code of `find`, and what it should print, for a stay that's in the season.
-pub fn Grid.answer(self, arrival: Int, departure: Int) -> (u8, Text) {
+pub fn Grid.answer(self, arrival: Int, departure: Int, preferred: Int? = none) -> (u8, Text) {
   heading = stay_line(@start, arrival, departure)
   var body = ""
   fitting = @vacancies(arrival).filter(vacancy => vacancy.end >= departure)
-  for fit in fitting {
+  favorite = fitting.filter(fit => fit.site == preferred)
+  for fit in favorite + fitting.filter(fit => fit.site != preferred) {
     body.add("\nsite {fit.site}\n  {free_line(@start, fit.from, fit.end)}")
   }
 
@@ -212,10 +228,18 @@ pub fn Grid.answer(self, arrival: Int, departure: Int) -> (u8, Text) {
 
   if not body.is_empty() { return (5, "{heading}no room\n{body}") }
 
-  // Tries for the whole rest of the stay, and then for one night less each time.
+  // Takes the preferred site if that adds no move. Otherwise tries for the whole rest of the stay,
+  // and then for one night less each time.
+  needed = @legs_needed(departure)
   var from = arrival, end = departure, moves = -1
   while from < departure {
-    if @vacancies(from).first_where(vacancy => vacancy.end >= end) is some(taken) {
+    vacancies = @vacancies(from)
+    wanted = vacancies.first_where(vacancy => {
+      vacancy.site == preferred and 1 + needed[min(vacancy.end, departure)] == needed[from]
+    })
+
+    if (wanted else vacancies.first_where(vacancy => vacancy.end >= end)) is some(taken) {
+      end = min(taken.end, departure)
       body.add("\nsite {taken.site}\n  {stay_line(@start, from, end)}")
       (from, end, moves) = (end, departure, moves + 1)
     } else {
