@@ -164,3 +164,22 @@ expect_exit 0 pack turns --out packed
 expect_exit 0 find packed --sites turns --arrive 0000-01-01 --depart 9999-12-31
 [ "$(sed -n 2p out)" = 'fits with 19,999 moves' ]
 [ "$(grep -c '^  stay ....-01-01 departs ....-07-01 (18[12] nights)$' out)" -eq 10000 ]
+
+# A preferred site is free whenever B is, and takes its place. It's free on the very first night too,
+# but taking it then would add a move.
+awk 'BEGIN {
+  print "site Old Oak"
+  for (year = 0; year < 10000; year++) printf "open %04d-07-01 through %04d-12-31\n", year, year
+  print "open 0000-01-01"
+}' >> turns
+expect_exit 0 pack turns --out packed
+expect_exit 0 find packed --sites turns --arrive 0000-01-01 --depart 9999-12-31 --prefer 'old  oak'
+[ "$(sed -n 2p out)" = 'fits with 19,999 moves' ]
+[ "$(grep -c '^site A$' out)" -eq 10000 ]
+[ "$(grep -c '^site Old Oak$' out)" -eq 10000 ]
+
+# Bytes that aren't text name no site.
+name=$(printf 'A\377')
+expect_exit 2 find packed --sites turns --arrive 0000-01-01 --depart 0000-01-02 --prefer "$name"
+diff /dev/null out
+grep -qF -e '--prefer: no site is named "A\x{ff}"' err
