@@ -246,6 +246,7 @@ fn find(source: cli.File, sites: cli.File, stay: Stay, prefer: cli.AnyText?) -> 
 
   unpacked = load(source, sites)
   preferred = read_preferred(prefer, unpacked.index)
+  prove if preferred is some(site) { site < unpacked.free.site_count }
   answer = search.find_room(unpacked.free, stay, preferred) catch e {
     fail refusal(:cannot_run, source, "{e}")
   }
@@ -256,11 +257,24 @@ fn find(source: cli.File, sites: cli.File, stay: Stay, prefer: cli.AnyText?) -> 
 
 // Returns the position of the site that the option names, or none if the option was left out.
 fn read_preferred(prefer: cli.AnyText?, index: [Text]) -> Size? {
+  claim succeeds == (prefer is none or any listed in index { is_named(listed, prefer) })
+  claim if succeeds {
+    if result is some(site) {
+      site < index.size and is_named(index[site], prefer)
+    } else {
+      prefer is none
+    }
+  }
+
   name = (try prefer).text()
   site = site_index.position_of(index, name)
     else fail Refusal { trouble: :cannot_run, message: "--prefer: no site is named \"{name}\"" }
 
   site
+}
+
+spec fn is_named(listed: Str, prefer: cli.AnyText?) -> Bool {
+  prefer is some(name) and entries.name_key(listed) == entries.name_key(name.text())
 }
 
 fn read_stay(arrive: Str, depart: Str) -> Stay {

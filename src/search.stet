@@ -32,6 +32,7 @@ OutsideSeason is Shown {
 
 // `preferred` is the position of the site that the party has asked for, if any.
 pub fn find_room(free: Availability, stay: Stay, preferred: Size?) -> Answer {
+  require if preferred is some(site) { site < free.site_count }
   claim succeeds == (free.season.first <= stay.arrival and stay.departure <= free.season.last + 1)
 
   // It gives the first kind of answer that applies.
@@ -44,8 +45,9 @@ pub fn find_room(free: Availability, stay: Stay, preferred: Size?) -> Answer {
   }
 
   claim if succeeds and result is :fits(offers) { are_all_that_fit(free, offers, stay, preferred) }
-  claim if succeeds and result is :moves(legs) { is_chosen_plan(free, legs, stay) }
+  claim if succeeds and result is :moves(legs) { is_chosen_plan(free, legs, stay, preferred) }
   claim if succeeds and result is :no_room(runs) { are_full_nights(free, runs, stay) }
+  claim if succeeds { result.is_within(free.site_count) }
 
   wanted = stay.nights()
   if not free.season.has(wanted.first) or not free.season.has(wanted.last) {
@@ -95,11 +97,21 @@ fn offers_on(free: Availability, night: Night) -> List<Offer> {
 fn plan(free: Availability, stay: Stay, preferred: Size?) -> List<Leg> {
   require free.season.has(stay.arrival), free.season.has(stay.departure - 1)
   proved require every night in stay.arrival..stay.departure { not free.is_full(night) }
-  claim is_chosen_plan(free, result, stay)
+  proved require if preferred is some(site) { site < free.site_count }
+  claim is_chosen_plan(free, result, stay, preferred)
 
   var earliest: List<Night> = if preferred is none { [] } else { earliest_departures(free, stay) }
   var legs = List<Leg>(), arrival = stay.arrival
   while arrival < stay.departure {
+    invariant stay.arrival <= arrival <= stay.departure
+    invariant are_back_to_back(legs, stay.arrival, arrival)
+    invariant every leg in legs { is_chosen_leg(free, leg, stay.departure, preferred) }
+    invariant if preferred is not none {
+      earliest.size == fewest_legs(free, arrival, stay.departure)
+    }
+
+    invariant every at, day in earliest { is_earliest_for(free, stay, day, at) }
+
     rest = Stay { arrival, departure: stay.departure }
     leg = if preferred is some(site) {
       first_leg_preferring(free, rest, site, earliest.pop() else panic("each leg has a day"))
@@ -107,6 +119,7 @@ fn plan(free: Availability, stay: Stay, preferred: Size?) -> List<Leg> {
       first_leg(free, rest)
     }
 
+    proof a_chosen_leg_adds_no_move(free, leg, stay.departure, preferred)
     legs.push(leg)
     arrival = leg.stay.departure
   }
@@ -119,12 +132,23 @@ fn plan(free: Availability, stay: Stay, preferred: Size?) -> List<Leg> {
 fn earliest_departures(free: Availability, stay: Stay) -> List<Night> {
   require free.season.has(stay.arrival), free.season.has(stay.departure - 1)
   proved require every night in stay.arrival..stay.departure { not free.is_full(night) }
+  claim result.size == fewest_legs(free, stay.arrival, stay.departure)
+  claim every at, day in result { is_earliest_for(free, stay, day, at) }
 
   var days = List<Night>(), day = stay.departure
   while day > stay.arrival {
+    invariant day <= stay.departure and is_earliest_for(free, stay, day, days.size)
+    invariant days.size <= fewest_legs(free, stay.arrival, stay.departure)
+    invariant every at, later in days { is_earliest_for(free, stay, later, at) }
+
     days.push(day)
     offers = offers_on(free, day - 1)
     first_free = offers.min_by(offer => offer.range.first) else panic("some site is free")
+    prove every site in 0..free.site_count {
+      not is_free_between(free, site, first_free.range.first - 1, day)
+    }
+
+    proof one_more_leg_reaches_back(free, stay, day, days.size - 1, first_free)
     day = first_free.range.first
   }
 
@@ -135,6 +159,13 @@ fn earliest_departures(free: Availability, stay: Stay) -> List<Night> {
 fn first_leg_preferring(free: Availability, stay: Stay, site: Size, earliest: Night) -> Leg {
   require site < free.site_count, free.season.has(stay.arrival)
   proved require not free.is_full(stay.arrival)
+  proved require is_earliest_for(
+    free,
+    stay,
+    earliest,
+    fewest_legs(free, stay.arrival, stay.departure) - 1,
+  )
+  claim result.stay.arrival == stay.arrival and is_chosen_leg(free, result, stay.departure, site)
 
   range = free.free_run_at(site, stay.arrival) else return first_leg(free, stay)
   departure = Offer { site, range }.departure(stay)
@@ -146,7 +177,7 @@ fn first_leg_preferring(free: Availability, stay: Stay, site: Size, earliest: Ni
 fn first_leg(free: Availability, stay: Stay) -> Leg {
   require free.season.has(stay.arrival)
   proved require not free.is_full(stay.arrival)
-  claim result.stay.arrival == stay.arrival and is_chosen_leg(free, result, stay.departure)
+  claim result.stay.arrival == stay.arrival and is_longest_leg(free, result, stay.departure)
 
   offers = offers_on(free, stay.arrival)
   best = offers.min_by(offer => (-offer.departure(stay), offer.range.count(), offer.site))
@@ -169,6 +200,8 @@ fn Offer.departure(self, stay: Stay) -> Night { min(@range.last + 1, stay.depart
 
 // These three say what a party can rely on in a plan, whatever the rule that chose its sites.
 pub proof fn a_plan_has_only_free_nights(free: Availability, stay: Stay, preferred: Size?) {
+  require if preferred is some(site) { site < free.site_count }
+
   claim if find_room(free, stay, preferred) returns answer and answer is :moves(legs) {
     every leg in legs { has_room(free, leg.site, leg.stay) }
   }
@@ -180,6 +213,8 @@ pub proof fn a_plan_covers_each_night_once(
   preferred: Size?,
   night: Int,
 ) {
+  require if preferred is some(site) { site < free.site_count }
+
   claim if find_room(free, stay, preferred) returns answer and answer is :moves(legs) {
     legs_on(legs, night) == if stay.arrival <= night < stay.departure { 1 } else { 0 }
   }
@@ -195,6 +230,7 @@ pub proof fn no_plan_has_fewer_moves(
   preferred: Size?,
   rival: [Leg],
 ) {
+  require if preferred is some(site) { site < free.site_count }
   require houses_party(free, rival, stay)
 
   claim if find_room(free, stay, preferred) returns answer and answer is :moves(legs) {
@@ -202,7 +238,49 @@ pub proof fn no_plan_has_fewer_moves(
   }
 
   if find_room(free, stay, preferred) returns answer and answer is :moves(legs) {
-    rival_is_never_ahead(free, stay, legs, rival, legs.size - 1)
+    a_chosen_plan_has_the_fewest_legs(free, stay, preferred, legs, 0)
+    a_rival_has_no_fewer_legs(free, stay, rival, stay.arrival)
+  }
+}
+
+// If the plan passes the preferred site over, any way to go on from that site would take more
+// moves.
+pub proof fn a_site_is_only_passed_over_to_save_a_move(
+  free: Availability,
+  stay: Stay,
+  site: Size,
+  at: Size,
+  rest: Stay,
+  rival: [Leg],
+) {
+  require site < free.site_count, rest.departure == stay.departure, houses_party(free, rival, rest)
+  require rival.size > 0, rival[0].site == site, rival[0].stay.arrival == rest.arrival
+
+  claim if find_room(free, stay, site) returns answer
+      and answer is :moves(legs)
+      and at < legs.size
+      and legs[at].stay.arrival == rest.arrival
+      and legs[at].site != site {
+    rival.size > legs.size - at
+  }
+
+  if find_room(free, stay, site) returns answer
+      and answer is :moves(legs)
+      and at < legs.size
+      and legs[at].stay.arrival == rest.arrival
+      and legs[at].site != site {
+    a_chosen_plan_has_the_fewest_legs(free, stay, site, legs, at)
+    prove free.is_free(site, rest.arrival)
+    if free.free_run_at(site, rest.arrival) is some(range) {
+      end = min(range.last + 1, rest.departure)
+      taken = Leg { site, stay: Stay { arrival: rest.arrival, departure: end } }
+      prove not is_preferred_leg(free, taken, rest.departure, site)
+      prove has_room(free, site, taken.stay)
+      prove fewest_legs(free, end, rest.departure) >= legs.size - at
+      prove rival[0].stay.departure <= end
+      a_rival_has_no_fewer_legs(free, rest, rival, end)
+      prove ending_after(rival, end) < rival.size
+    }
   }
 }
 
@@ -253,9 +331,9 @@ spec fn are_all_that_fit(
     }
 }
 
-spec fn is_chosen_plan(free: Availability, legs: [Leg], stay: Stay) -> Bool {
+spec fn is_chosen_plan(free: Availability, legs: [Leg], stay: Stay, preferred: Size?) -> Bool {
   are_back_to_back(legs, stay.arrival, stay.departure)
-    and every leg in legs { is_chosen_leg(free, leg, stay.departure) }
+    and every leg in legs { is_chosen_leg(free, leg, stay.departure, preferred) }
 }
 
 spec fn are_back_to_back(legs: [Leg], arrival: Int, departure: Int) -> Bool {
@@ -265,8 +343,27 @@ spec fn are_back_to_back(legs: [Leg], arrival: Int, departure: Int) -> Bool {
     and every at in 1..legs.size { legs[at - 1].stay.departure == legs[at].stay.arrival }
 }
 
+// Whether the party takes the preferred site if it can, and otherwise the one that lasts longest.
+spec fn is_chosen_leg(free: Availability, leg: Leg, departure: Int, preferred: Size?) -> Bool {
+  is_preferred_leg(free, leg, departure, preferred)
+    or (is_longest_leg(free, leg, departure) and every other: Leg {
+      if other.stay.arrival == leg.stay.arrival {
+        not is_preferred_leg(free, other, departure, preferred)
+      }
+    })
+}
+
+// Whether the party stays at the preferred site as long as it can, and that adds no move.
+spec fn is_preferred_leg(free: Availability, leg: Leg, departure: Int, preferred: Size?) -> Bool {
+  end = leg.stay.departure
+  leg.site == preferred
+    and has_room(free, leg.site, leg.stay)
+    and (end == departure or (end < departure and not free.is_free(leg.site, end)))
+    and fewest_legs(free, end, departure) < fewest_legs(free, leg.stay.arrival, departure)
+}
+
 // Whether the party stays as long as it can, and no other site would last longer or win a tie.
-spec fn is_chosen_leg(free: Availability, leg: Leg, departure: Int) -> Bool {
+spec fn is_longest_leg(free: Availability, leg: Leg, departure: Int) -> Bool {
   any taken: Offer {
     is_on_offer(free, taken, leg.stay.arrival)
       and leg.site == taken.site
@@ -280,6 +377,43 @@ spec fn is_chosen_leg(free: Availability, leg: Leg, departure: Int) -> Bool {
 spec fn beats(one: Offer, other: Offer, departure: Int) -> Bool {
   extra_nights = min(one.range.last + 1, departure) - min(other.range.last + 1, departure)
   extra_nights > 0 or (extra_nights == 0 and comes_before(one, other))
+}
+
+// The fewest legs that could house a party between these days, if no night is full. The lemmas show
+// that a plan has this many, and that none has fewer.
+spec fn fewest_legs(free: Availability, arrival: Int, departure: Int) -> Int {
+  decreases departure - arrival
+  claim result >= 0 and (result == 0) == (arrival >= departure)
+
+  if arrival >= departure { return 0 }
+  1 + fewest_legs(free, latest_move(free, arrival, departure), departure)
+}
+
+// The last day, up to the departure, until which a party could stay at one site.
+spec fn latest_move(free: Availability, arrival: Int, departure: Int) -> Int {
+  decreases departure - arrival
+  claim if arrival < departure { arrival < result <= departure }
+  claim every day in arrival + 2..=departure {
+    (day <= result) == needs_no_move(free, arrival, day)
+  }
+
+  if departure <= arrival + 1 or needs_no_move(free, arrival, departure) { return departure }
+  latest_move(free, arrival, departure - 1)
+}
+
+spec fn needs_no_move(free: Availability, arrival: Int, departure: Int) -> Bool {
+  any site in 0..free.site_count { is_free_between(free, site, arrival, departure) }
+}
+
+spec fn is_free_between(free: Availability, site: Int, arrival: Int, departure: Int) -> Bool {
+  every night in arrival..departure { free.is_free(site, night) }
+}
+
+// Whether this many legs are enough to finish the stay from that day on, but not from any before.
+spec fn is_earliest_for(free: Availability, stay: Stay, earliest: Int, leg_count: Int) -> Bool {
+  every day in stay.arrival..=stay.departure {
+    (day >= earliest) == (fewest_legs(free, day, stay.departure) <= leg_count)
+  }
 }
 
 spec fn are_full_nights(free: Availability, runs: [Nights], stay: Stay) -> Bool {
