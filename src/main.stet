@@ -12,6 +12,7 @@ import ./packed_file { signature }
 import ./report
 import ./search
 import ./site_index
+import ./written
 
 // A save adds to these, and doesn't replace the file that they may be redirected to.
 const standard_streams: List<Text> = [
@@ -275,6 +276,28 @@ fn read_preferred(prefer: cli.AnyText?, index: [Text]) -> Size? {
 
 spec fn is_named(listed: Str, prefer: cli.AnyText?) -> Bool {
   prefer is some(name) and entries.name_key(listed) == entries.name_key(name.text())
+}
+
+// In an index that was accepted, the option means the one site that has the name, and no other.
+pub proof fn only_the_named_site_is_preferred(
+  file: [u8],
+  text: [u8],
+  prefer: cli.AnyText?,
+  site: Size,
+) {
+  claim if convert.unpack(file, text) returns unpacked
+      and read_preferred(prefer, unpacked.index) returns preferred
+      and site < unpacked.index.size {
+    (site == preferred) == is_named(unpacked.index[site], prefer)
+  }
+
+  if convert.unpack(file, text) returns unpacked
+      and entries.read_lines(text) returns lines
+      and read_preferred(prefer, unpacked.index) returns some(found)
+      and site < unpacked.index.size
+      and site != found {
+    written.sites_have_different_names(lines, min(site, found), max(site, found))
+  }
 }
 
 fn read_stay(arrive: Str, depart: Str) -> Stay {

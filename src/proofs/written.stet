@@ -1,4 +1,5 @@
-// Lemmas that tie a line's position in the text to what's under each site, and a date to its shape.
+// Lemmas that tie a line's position in the text to each site's name and what's under it, and a date
+// to its shape.
 part of written
 
 pub proof fn sound_dates_have_no_clash(lines: [Line]) {
@@ -54,4 +55,28 @@ pub proof fn stay_is_under_its_site(lines: [Line], at: Size, stay: Stay) {
 
 pub proof fn a_date_has_that_shape(name: [u8], at: Size, night: Night) {
   claim if at + 10 <= name.size and name[at..at + 10] == date_text(night) { has_date_at(name, at) }
+}
+
+pub proof fn sites_have_different_names(lines: [Line], earlier: Int, later: Int) {
+  require 0 <= earlier < later < site_count(lines), not repeats_a_name(lines)
+
+  claim name_key(names(lines)[earlier]) != name_key(names(lines)[later])
+
+  above = lines[..lines.size - 1]
+  if later < site_count(above) {
+    sites_have_different_names(above, earlier, later)
+  } else {
+    a_name_has_a_line(above, earlier)
+  }
+}
+
+proof fn a_name_has_a_line(lines: [Line], site: Int) {
+  require 0 <= site < site_count(lines)
+
+  claim any at in 0..lines.size {
+    lines[at].entry is :site(name) and name == names(lines)[site]
+  }
+
+  above = lines[..lines.size - 1]
+  if site < site_count(above) { a_name_has_a_line(above, site) }
 }
