@@ -103,14 +103,16 @@ fn plan(free: Availability, stay: Stay, preferred: Size?) -> List<Leg> {
   var earliest: List<Night> = if preferred is none { [] } else { earliest_departures(free, stay) }
   var legs = List<Leg>(), arrival = stay.arrival
   while arrival < stay.departure {
+    // The legs so far follow the rule, and bring the party to this day.
     invariant stay.arrival <= arrival <= stay.departure
     invariant are_back_to_back(legs, stay.arrival, arrival)
     invariant every leg in legs { is_chosen_leg(free, leg, stay.departure, preferred) }
+
+    // No leg adds a move, so there's still a day for each one that's to come.
+    invariant every at, day in earliest { is_earliest_for(free, stay, day, at) }
     invariant if preferred is not none {
       earliest.size == fewest_legs(free, arrival, stay.departure)
     }
-
-    invariant every at, day in earliest { is_earliest_for(free, stay, day, at) }
 
     rest = Stay { arrival, departure: stay.departure }
     leg = if preferred is some(site) {
@@ -137,9 +139,8 @@ fn earliest_departures(free: Availability, stay: Stay) -> List<Night> {
 
   var days = List<Night>(), day = stay.departure
   while day > stay.arrival {
+    // The legs that have been counted can finish the stay from this day, but from none before it.
     invariant day <= stay.departure and is_earliest_for(free, stay, day, days.size)
-    invariant days.size <= fewest_legs(free, stay.arrival, stay.departure)
-    invariant every at, later in days { is_earliest_for(free, stay, later, at) }
 
     days.push(day)
     offers = offers_on(free, day - 1)

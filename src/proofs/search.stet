@@ -40,10 +40,6 @@ proof fn a_later_arrival_needs_no_more_legs(
   if later < departure {
     one = latest_move(free, arrival, departure)
     other = latest_move(free, later, departure)
-    prove if one > later + 1 {
-      needs_no_move(free, arrival, one) and needs_no_move(free, later, one)
-    }
-
     a_later_arrival_needs_no_more_legs(free, one, other, departure)
   }
 }
@@ -81,8 +77,6 @@ proof fn no_leg_outlasts_the_latest_move(free: Availability, leg: Leg, night: In
 
   claim min(leg.stay.departure, departure) <= latest_move(free, night, departure)
 
-  prove free.is_free(leg.site, night)
-  prove is_free_between(free, leg.site, night, min(leg.stay.departure, departure))
   prove needs_no_move(free, night, min(leg.stay.departure, departure))
 }
 
@@ -150,7 +144,6 @@ proof fn a_rival_has_no_fewer_legs(free: Availability, stay: Stay, rival: [Leg],
   claim ending_after(rival, day) >= fewest_legs(free, day, stay.departure)
 
   move = latest_move(free, day, stay.departure)
-  prove legs_on(rival, day) > 0
   if move < stay.departure {
     a_rival_has_no_fewer_legs(free, stay, rival, move)
     prove every leg in rival { not (leg.stay.arrival <= day and move < leg.stay.departure) } by {
