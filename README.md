@@ -38,7 +38,7 @@ writes over the start of one.
 | Exit code | Meaning |
 |-|-|
 | 1 | The calendar or the index has a mistake |
-| 2 | The command line is wrong, a stay has a night outside the season, or a file can't be read, written or replaced |
+| 2 | The command line is wrong, `--prefer` names no site, a stay has a night outside the season, or a file can't be read, written or replaced |
 | 3 | The packed file is damaged, or isn't one |
 | 4 | The packed file was made for a different site layout |
 | 5 | `find` answered `no room` |
@@ -72,8 +72,24 @@ The answer is the first of these that applies.
    `nothing free 2028-03-03 (1 night)`. It goes to standard output like the others, but exits with 5.
 
 `find` refuses a bad date or a departure that isn't after the arrival, then whatever `unpack`
-refuses, and then a stay with any night outside the file's season. A party may depart on the day
-after the season's last night.
+refuses, then a `--prefer` that names no site, and then a stay with any night outside the file's
+season. A party may depart on the day after the season's last night.
+
+### A favorite site
+`--prefer NAME` asks for a site. This gives the plan above, with `Cabin #2` in place of `Alder`:
+
+    tmp/main find tmp/spring.camp --sites examples/spring.txt --arrive 2028-02-23 --depart 2028-02-28 \
+      --prefer "cabin #2"
+
+NAME is the whole name of a site in the index. Two names match if a calendar would refuse them as a
+repeated site, so case and extra spaces don't count, but `Cabin` isn't enough. A name that matches
+no site, or an empty one, exits with 2. The answer spells the name as the index does, with no mark.
+
+- **In a list,** the preferred site comes first if it fits, and the others keep their order.
+- **In a plan,** on arrival and at each move, the party takes the preferred site if it's free that
+  night, and stays as long as it can, **unless that would add a move** to the stay. Otherwise the
+  site is chosen as in 2. The party doesn't leave a site early to reach the preferred one.
+- **`no room`** is the same as without the option.
 
 ## The calendar
 It's UTF-8 text, like [examples/winter.txt](examples/winter.txt). Dates are written as YYYY-MM-DD,
@@ -144,21 +160,25 @@ These hold for every input. [src/written.stet](src/written.stet) says what a cal
   wrong. That's always so if one byte has changed, or if it has been cut short or added to. Wider
   damage could leave the CRC-32 matching, about once in four billion times.
 
-**Finding room**
+**Finding room,** with or without `--prefer`
 - No site is offered for a night on which the packed file doesn't have it free.
 - If any sites are free for the whole stay, the answer lists just those, once each, with their whole
   ranges, in the order above.
 - A plan covers each night of the stay exactly once, and no other night, and no plan has fewer
-  moves. Its sites are chosen by the rule above, ties included.
+  moves. Its sites are chosen by the rules above, ties included.
+- If a plan passes the preferred site over on arrival or at a move, then either it isn't free that
+  night, or every way to finish the stay from it has more moves.
+- `--prefer` means the one site whose name counts as the same, and is refused exactly when there's
+  none. Which names count as the same is only tested.
 - For a stay in the season, the answer is `no room` exactly when one of its nights has no free site.
   It lists just those nights, in ranges that are in order and don't touch. Any other stay is refused.
 
 **The commands**
 - `unpack` prints the report for the two files that it read, byte for byte, with each site's ranges
   under that site's name. If it refuses them, it prints no nights. It never changes a file.
-- `find` prints the answer for the two files that it read and the dates in its options, byte for
-  byte, with each range or part of a plan under its own site's name. If it refuses the files, or a
-  stay outside the season, it prints no answer. It never changes a file.
+- `find` prints the answer for the two files that it read and the dates and name in its options,
+  byte for byte, with each range or part of a plan under its own site's name. If it refuses the
+  files, the name or a stay outside the season, it prints no answer. It never changes a file.
 - `pack` only writes by calling `save`, with the packing of the calendar that it read, and only once
   the system has said that the output isn't that calendar.
 - If the output is a file with anything in it, `pack` only saves once it has seen that the file
