@@ -32,8 +32,8 @@ does: `CAMP` and the format's version, 1. The rest may be damaged, or be for ano
 layout. To replace any other file, delete it first.
 
 A file that standard output is redirected to is outside that rule, since the shell chose it. So
-`--out /dev/stdout >> FILE` adds to any file but a calendar or a site index, and with `1<> FILE` it
-writes over the start of one.
+`--out /dev/stdout >> FILE` adds to the file, and with `1<> FILE` it writes over its start. A calendar
+or an index is spared only if `--sites` would take it, so one with a mistyped line isn't.
 
 | Exit code | Meaning |
 |-|-|
@@ -141,12 +141,14 @@ These hold for every input. [src/written.stet](src/written.stet) says what a cal
 - No line is skipped unless it's blank or a comment. Each line of dates is read as the keyword and
   the dates that it spells, and reaches the site above it and no other. A site's name has every
   word after `site`.
-- Taken by itself, a comment, a blank line, or a line with the right keywords and dates is only ever
-  refused for the characters that it has, or for a missing name.
-- Once each line has been read, a calendar is packed exactly when it has one season and at least one
-  site, no name is repeated or has the shape of a date in it, each line of dates has a site above it
-  and a night in the season, no dates are left below a switched-off site, and no site is booked
-  twice for one night. The header also limits it to 4,294,967,295 sites.
+- A comment, a blank line, or a line with the right keywords and dates can always be read, unless it
+  has a character that isn't allowed, or is a `site` line with no name.
+- If every line can be read, `pack` takes the calendar exactly when:
+  - it has one season, and from 1 to 4,294,967,295 sites
+  - no name is repeated, or has the shape of a date in it
+  - each line of dates has a site above it, and a night in the season
+  - no dates are left below a switched-off site
+  - no site is booked twice for one night
 - If `pack` takes a calendar, `unpack` gets the same site index from it.
 
 **Packing and unpacking**
@@ -161,7 +163,8 @@ These hold for every input. [src/written.stet](src/written.stet) says what a cal
   damage could leave the CRC-32 matching, about once in four billion times.
 
 **Finding room,** with or without `--prefer`
-- No site is offered for a night on which the packed file doesn't have it free.
+- A site is only offered for nights on which the packed file has it free. A booking that's been
+  added since the last pack isn't seen, even if it's in the `--sites` calendar.
 - If any sites are free for the whole stay, the answer lists just those, once each, with their whole
   ranges, in the order above.
 - A plan covers each night of the stay exactly once, and no other night, and no plan has fewer
@@ -169,9 +172,10 @@ These hold for every input. [src/written.stet](src/written.stet) says what a cal
 - If a plan passes the preferred site over on arrival or at a move, then either it isn't free that
   night, or every way to finish the stay from it has more moves.
 - `--prefer` means the one site whose name counts as the same, and is refused exactly when there's
-  none. Which names count as the same is only tested.
+  none.
 - For a stay in the season, the answer is `no room` exactly when one of its nights has no free site.
-  It lists just those nights, in ranges that are in order and don't touch. Any other stay is refused.
+  It lists just those nights, in ranges that are in order and don't touch.
+- A stay with a night outside the season is refused.
 
 **The commands**
 - `unpack` prints the report for the two files that it read, byte for byte, with each site's ranges
@@ -179,15 +183,16 @@ These hold for every input. [src/written.stet](src/written.stet) says what a cal
 - `find` prints the answer for the two files that it read and the dates and name in its options,
   byte for byte, with each range or part of a plan under its own site's name. If it refuses the
   files, the name or a stay outside the season, it prints no answer. It never changes a file.
-- `pack` only writes by calling `save`, with the packing of the calendar that it read, and only once
-  the system has said that the output isn't that calendar.
+- `pack` saves nothing but the packing of the calendar that it read, and only once the system has
+  said that the output isn't that calendar. The saving itself is only tested.
 - If the output is a file with anything in it, `pack` only saves once it has seen that the file
-  begins as a packed one does, or, for a standard stream, that it isn't a calendar or a site index.
-  Another program could still change the file between that look and the save.
-- Once it has started, no command exits with 0 unless it has done that, and `save` never hides a
-  write that failed. The exit code is 5 exactly when `find` has printed a whole `no room` answer.
-- No command refuses its files for any reason but those above, a bad line, or a failure to read or
-  write.
+  begins as a packed one does. If it's a redirected standard output or standard error, `pack` only
+  checks that `--sites` wouldn't take the file. Another program could still change the file between
+  the check and the save.
+- A command that runs only exits with 0 once it has printed its answer, or the save has reported
+  success. It exits with 5 exactly when `find` has printed a whole `no room` answer.
+- Once the command line has been accepted, files are only refused for the reasons above, a bad line,
+  or a failure to read or write.
 - No input can make a command panic, though each holds its files in memory, which can run out.
 
 The proofs rely on Stet's libraries for dates, SHA-256, CRC-32 and Unicode, which includes
@@ -196,14 +201,14 @@ splitting a line into words.
 ## What's only tested
 - Which names count as the same, and which comments count as switched-off sites.
 - Which characters a line or a name may have.
-- Reading the command line, the messages, which refusal comes first, and which exit code each kind
-  of failure gets.
+- Reading the command line, and that a good one is accepted and starts its command.
+- The messages, which refusal comes first, and which exit code each kind of failure gets.
 - The order of the bits in a byte, and that files packed by earlier versions are still read. A
   sample file is compared byte for byte.
-- That `save` writes those bytes, and leaves the old file or the new one after a kill, a power cut,
-  a failing disk or another pack at the same time.
+- That a save writes the whole packed file or reports a failure, and leaves the old file or the new
+  one after a kill, a power cut, a failing disk or another pack at the same time.
 - That the calendar is recognized under another name, such as a link.
-- Which names are standard streams, and that `save` adds to those.
+- Which names mean standard output or standard error, and that a save adds to those.
 
 All three commands are also compared with a separate model, which does its own date arithmetic,
 around the turn of the year, leap days and the year 2100.
