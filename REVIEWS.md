@@ -47,3 +47,49 @@ otherwise. The season is 2027-07-01 through 2027-07-10.
    exits with 2.
 9. **If an option is given twice, only the last counts.** `--prefer A --prefer B` drops A, even if no
    site has that name.
+
+## 2027-01-06, a second look: saving, streams, text and earlier versions
+**No bug found.**
+
+### What was tried
+- Outputs such as `notes/`, `nope/../notes`, `..` through a linked folder, dangling and looping links,
+  255-byte names and names that aren't UTF-8. No calendar or note was replaced.
+- 240 packs that were sent SIGINT, SIGTERM, SIGHUP or SIGKILL at random moments, and packs under limits
+  on file size and open files. Each left the old file or the whole new one. A stopped pack can leave a
+  hidden file, which the next pack removes.
+- Output to terminals, sockets, non-blocking pipes and closed streams, and readers and writers that
+  stall for 70 s. It all arrived, or the command exited with 2.
+- 2,500 random calendars, about half with a stray edit, against builds from before `--prefer`
+  (cfcfbf9) and before the three slips were mended (b5e49c5). Only that ticket's two refusals
+  differed. 4,356 runs of `find` without `--prefer`, in other time zones and locales, matched cfcfbf9.
+- Every date from 0000 to 9999, against a file built by hand from the documented layout.
+- 144,666 characters in names, composed and decomposed, 3,016 pairs of cases, every control
+  character, UTF-16, Latin-1, merge marks, two calendars run together, and a report used as a
+  calendar. A name with a million accents takes under a second.
+
+### For the owner to decide
+These add to the nine above. Each was seen, exits with 0 and gives no warning, unless it says
+otherwise. The season is 2027-07-01 through 2027-07-10, and "the booking" is
+`booked 2027-07-03 departs 2027-07-06`.
+
+10. **A line that begins with `site` by accident takes the bookings below it.** A is open all season,
+    and that line ends with `# keep this site near the lake`. If an editor wraps it before `site`, and
+    the booking comes next, there's a new site, `near the lake`, and `find` offers A for the booked
+    nights. NOTES.md allows a stay at a site that's never open, so nothing is refused.
+11. **A wrong year at one end of a range opens a site to the season's edge.** With
+    `open 2027-07-01 through 2072-07-02`, A is offered for July 3 to 10. NOTES.md lets dates run over
+    the edge, by any amount.
+12. **An earlier pack that finishes last undoes a later one.** Start a pack, and suspend it once it
+    has read the calendar (here, one padded to 40 MB). Add the booking, pack again, and resume the
+    first. Both succeed, and the file shows the booked nights as free.
+13. **Two campgrounds with the same site names take each other's files.** North and south each have
+    just `site 1`, open all season, and south has the booking. `find north.camp --sites south.txt`
+    offers those nights. README.md says that only the names and their order count, and numbered
+    sites make a match likely.
+14. **A hard link to the packed file keeps the old nights.** After `ln p q`, add the booking and pack
+    to p. `find p` says `no room`, but `find q` offers the site.
+15. **Straight and curly apostrophes make two names,** a likelier form of point 8. With the booking
+    under `site Eagle's Nest`, a second `site Eagle’s Nest` that's open is offered for those nights.
+    And if only the first is listed, `--prefer "Eagle’s Nest"` exits with 2.
+16. **An invisible character hides a switched-off site,** a form of point 3 that can't be seen. With a
+    zero-width space or U+200E just before `site` in `# site B`, B's `open` line goes to A.
