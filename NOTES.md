@@ -1,11 +1,7 @@
 # Notes
 
 ## Open questions
-- **May `--prefer` cost the party an extra move?** The ticket has the party take the preferred site
-  whenever it's free on arrival or at a move, but rule 9 says that no plan has fewer moves. Say that
-  A is free for a stay's first night, B for its first two, and C for its last one of three. Today's
-  plan is B, C, and with `--prefer A` the ticket's would be A, B, C. The ticket doesn't mention
-  rule 9, so it's kept: the preferred site is passed over just where taking it would add a move.
+None.
 
 ## Rules that must always hold
 1. A site is free on a night exactly when it's open, not closed and not booked. So nobody is
@@ -24,7 +20,7 @@
 8. `find` never offers a site for a night on which it isn't free, and lists every site that's free
    for the whole stay. That holds with `--prefer` too.
 9. A plan covers each night of the stay exactly once, and no other night, and no plan has fewer
-   moves, even with `--prefer`.
+   moves. So `--prefer` never costs an extra move.
 10. `find` says `no room` exactly when some night of the stay has no free site. It refuses a stay
     with a night outside the season, since the file knows nothing of that night.
 11. `find` changes no file.
