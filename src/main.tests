@@ -735,3 +735,37 @@ test "find matches the model, whichever site is preferred" (start: model.Start, 
     }
   })
 }
+
+const july = "season 2027-07-01 through 2027-07-10\n"
+const all_season = "  open 2027-07-01 through 2027-07-10\n"
+const booking = "  booked 2027-07-03 departs 2027-07-06\n"
+
+fn pack_summer(text: Str) -> CommandResult {
+  write_file("summer.txt", text)
+  run_command("pack summer.txt --out summer.camp")
+}
+
+// Asks for the booking's nights.
+fn find_in_summer(index: Str, options: Str = "") -> CommandResult {
+  write_file("index", index)
+  run_command("find summer.camp --sites index --arrive 2027-07-03 --depart 2027-07-06 {options}")
+}
+
+fn out_of_date(site: Str, date: Str) -> CommandResult {
+  refused(
+    6,
+    "summer.camp: this file is out of date: it has site {site} free on the night of {date}, "
+      + "which is now booked or closed, so pack the calendar again",
+  )
+}
+
+test "a site that's been booked since the last pack isn't offered" with scenarios {
+  packed = "{july}site A\n{all_season}"
+  with_tool(() => {
+    expect pack_summer(packed) == CommandResult {}
+    expect find_in_summer(packed + booking) == out_of_date("A", "2027-07-03")
+
+    expect pack_summer(packed + booking) == CommandResult {}
+    expect find_in_summer(packed + booking).exit_code == 5
+  })
+}
