@@ -215,7 +215,8 @@ fn load(source: cli.File, sites: cli.File) -> Unpacked {
 fn find(source: cli.File, sites: cli.File, stay: Stay, prefer: cli.AnyText?) -> Outcome {
   claim never uses files except [files.read]
 
-  // It prints the answer for the file and the index that it read, and nothing else.
+  // It prints the answer for the file and the index that it read, and nothing else. That never
+  // offers a site for a night that the index shows as booked or closed there.
   claim if succeeds {
     any io.read(file_path, _) returned file {
       any io.read(index_path, _) returned text {
@@ -226,6 +227,8 @@ fn find(source: cli.File, sites: cli.File, stay: Stay, prefer: cli.AnyText?) -> 
           and search.find_room(unpacked.free, stay, preferred) returns answer
           and io.printed() == report.answer_text(stay, answer, unpacked.index)
           and (result == :no_room) == (answer is :no_room(_))
+          and entries.read_lines(text) returns lines
+          and offers_no_taken_night(answer, lines)
       }
     }
   }
@@ -254,6 +257,14 @@ fn find(source: cli.File, sites: cli.File, stay: Stay, prefer: cli.AnyText?) -> 
 
   report.print_answer(stay, answer, unpacked.index)
   if answer is :no_room(_) { :no_room } else { :done }
+}
+
+spec fn offers_no_taken_night(answer: search.Answer, lines: [entries.Line]) -> Bool {
+  every site: Int {
+    every night: Int {
+      if answer.offers(site, night) { not written.is_taken(lines, site, night) }
+    }
+  }
 }
 
 // Returns the position of the site that the option names, or none if the option was left out.

@@ -21,6 +21,17 @@ pub spec fn Answer.is_within(self, site_count: Int) -> Bool {
   }
 }
 
+// Whether the answer shows that site as free on that night, even one that's outside the stay.
+pub spec fn Answer.offers(self, site: Int, night: Int) -> Bool {
+  match self {
+    :fits(offers) => any offer in offers { offer.site == site and offer.range.has(night) }
+    :moves(legs) => any leg in legs {
+      leg.site == site and leg.stay.arrival <= night < leg.stay.departure
+    }
+    :no_room(_) => false
+  }
+}
+
 // The file knows nothing of a night outside its season, so any answer would be a guess.
 pub data OutsideSeason { season: Nights }
 

@@ -129,3 +129,10 @@ pub spec fn is_free(lines: [Line], site: Int, night: Int) -> Bool {
     and not closed(said).any(run => run.first <= night <= run.last)
     and not stays(said).any(stay => stay.arrival <= night < stay.departure)
 }
+
+// Whether one of the site's own lines closes it or books it on that night.
+pub spec fn is_taken(lines: [Line], site: Int, night: Int) -> Bool {
+  said = under(lines, site)
+  closed(said).any(run => run.first <= night <= run.last)
+    or stays(said).any(stay => stay.arrival <= night < stay.departure)
+}
