@@ -26,6 +26,8 @@ None.
 11. `find` changes no file.
 12. `--prefer` means the one site that has that name, or is refused. It never picks another.
 13. Without `--prefer`, no site is favored: the free nights and the index's order alone decide.
+14. `find` never offers a site for a night that `--sites` shows as booked or closed there.
+15. A file is never out of date against the calendar that it was packed from.
 
 ## Other rules that a user would notice
 - Dates may run over the season's edge, and only the nights inside it are packed. A line with no
@@ -56,5 +58,7 @@ None.
 - A file that's both damaged and for another layout is reported as damaged. A refused file prints
   no nights at all.
 - `find` checks for a missing option, then `--arrive`, then `--depart`, before it reads any file.
+- In an index, dates that are left below a switched-off site count for the real site above, so they
+  can make a file out of date. The comment may only be a note, such as `# site flooded`.
 - `find` can't ask for the night of 9999-12-31, since a calendar wouldn't take the next day's date.
 - `--prefer` takes the next argument as the name, even if it begins with a dash.

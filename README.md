@@ -25,7 +25,8 @@ The last command prints each site's free nights. Both ends of a range are free.
       no free nights
 
 A packed file has no names, so `--sites` gives the site index: today's calendar, or a file with just
-its `site` lines. Only the names and their order count. If they've changed, pack the calendar again.
+its `site` lines. If the names or their order have changed, pack the calendar again. `unpack` uses
+nothing else from the index.
 
 `pack` only replaces a file that's empty, or that begins with the five bytes that every packed file
 does: `CAMP` and the format's version, 1. The rest may be damaged, or be for another season or
@@ -42,6 +43,7 @@ or an index is spared only if `--sites` would take it, so one with a mistyped li
 | 3 | The packed file is damaged, or isn't one |
 | 4 | The packed file was made for a different site layout |
 | 5 | `find` answered `no room` |
+| 6 | `find` was given a packed file that's out of date |
 | 141 | The report's reader stopped early, as `head` does |
 
 ## Finding room
@@ -72,8 +74,18 @@ The answer is the first of these that applies.
    `nothing free 2028-03-03 (1 night)`. It goes to standard output like the others, but exits with 5.
 
 `find` refuses a bad date or a departure that isn't after the arrival, then whatever `unpack`
-refuses, then a `--prefer` that names no site, and then a stay with any night outside the file's
-season. A party may depart on the day after the season's last night.
+refuses, then a file that's out of date, then a `--prefer` that names no site, and then a stay with
+any night outside the file's season. A party may depart on the day after the season's last night.
+
+### A file that's out of date
+A packed file is out of date if it has a site free on a night that one of that site's `booked` or
+`closed` lines in `--sites` takes up. Any night of the file's season counts, even outside the stay.
+`find` then exits with 6, and gives the first such site and its earliest such night. Pack the
+calendar again. `unpack` doesn't make this check, so it can still read an earlier file.
+
+Nothing else is compared: not nights outside the file's season, dates above the first `site` line,
+or `open` and `season` lines. So a canceled booking or a changed `open` line goes unnoticed, and an
+index of just `site` lines never makes a file out of date.
 
 ### A favorite site
 `--prefer NAME` asks for a site. This gives the plan above, with `Cabin #2` in place of `Alder`:
@@ -163,8 +175,7 @@ These hold for every input. [src/written.stet](src/written.stet) says what a cal
   damage could leave the CRC-32 matching, about once in four billion times.
 
 **Finding room,** with or without `--prefer`
-- A site is only offered for nights on which the packed file has it free. A booking that's been
-  added since the last pack isn't seen, even if it's in the `--sites` calendar.
+- A site is only offered for nights on which the packed file has it free.
 - If any sites are free for the whole stay, the answer lists just those, once each, with their whole
   ranges, in the order above.
 - A plan covers each night of the stay exactly once, and no other night, and no plan has fewer

@@ -97,6 +97,31 @@ pub spec fn Availability.is_whole_run(self, site: Int, run: Nights) -> Bool {
     and not @is_free(site, run.last + 1)
 }
 
+// Returns the earliest night of any of the runs on which the site is free, if there is one.
+pub fn Availability.first_free_night(self, site: Size, runs: [Nights]) -> Night? {
+  require site < @site_count
+  claim if result is some(first) { @is_free(site, first) and runs.any(run => run.has(first)) }
+  claim every night: Int {
+    if @is_free(site, night) and runs.any(run => run.has(night)) {
+      result is some(first) and first <= night
+    }
+  }
+
+  // The search never goes back, so a night is looked at once, however many runs have it.
+  row = row_of(@season, site)
+  var bit = row.start
+  for run in runs.sorted_by(run => run.first) {
+    part = run.overlap(@season) else continue
+    end = row.bit_of(part.last) + 1
+    if end <= bit { continue }
+
+    bit = bits.find(@bitmap, max(bit, row.bit_of(part.first)), end, true)
+    if bit < end { return row.night_of(bit) }
+  }
+
+  none
+}
+
 // Returns those of the nights on which no site is free, in order, as runs that don't touch.
 pub fn Availability.full_runs(self, wanted: Nights) -> List<Nights> {
   claim every night: Int {

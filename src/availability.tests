@@ -58,3 +58,17 @@ test "a night is full when no site is free, and only the nights that are asked a
   expect free.full_runs(through("2027-07-16", "2027-07-16"))
     == [through("2027-07-16", "2027-07-16")]
 }
+
+test "the first free night is the earliest, however the runs are ordered or overlap" {
+  free = of(calendar.read(july))
+  none_free = [through("2027-07-02", "2027-07-12"), through("2027-07-04", "2027-07-05")]
+  some_free = [through("2027-07-14", "2027-07-14"), through("2027-07-10", "2027-07-13")]
+  expect free.first_free_night(2, none_free) is none
+  expect free.first_free_night(2, some_free[..] + none_free) == night("2027-07-13")
+}
+
+test "no night outside the season is free, though a neighbor's bit is there" {
+  free = of(calendar.read(july))
+  expect free.first_free_night(0, [through("2027-07-21", "2027-07-25")]) is none
+  expect free.first_free_night(2, [through("2027-06-01", "2027-08-01")]) == night("2027-07-01")
+}

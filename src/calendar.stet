@@ -81,29 +81,9 @@ fn assemble(lines: [Line]) -> Calendar {
 
   season = find_season(lines)
   check_site_names(lines)
+  check_dates_are_in_place(lines, season)
 
-  var sites = List<Site>()
-  for at, line in lines {
-    invariant are_sites_of(sites, lines[..at])
-    invariant every done in 0..at {
-      written.is_in_place(lines[done].entry, written.site_count(lines[..done]), season)
-    }
-
-    match line.entry {
-      :season(_) | :switched_off_site => {}
-      :site(name) => sites.push(Site { name })
-      :open(run) => site_above(edit sites, line).open.push(run)
-      :closed(run) => site_above(edit sites, line).closed.push(run)
-      :booked(stay) => site_above(edit sites, line).stays.push(stay)
-    }
-
-    // Dates may run over the season's edge, but if they miss it altogether, that's likely a wrong
-    // year, and the nights that were meant would be packed wrongly.
-    if line.entry.nights() is some(run) and run.overlap(season) is none {
-      fail Mistake.outside_season(line.number, season)
-    }
-  }
-
+  sites = sites_of(lines)
   check_site_count(sites.size)
   for site in sites {
     if nights.find_double_booking(site.stays) is some(night) {
@@ -112,6 +92,27 @@ fn assemble(lines: [Line]) -> Calendar {
   }
 
   Calendar { season, sites }
+}
+
+// Returns each site with the dates below it. Any that are above the first site belong to none.
+pub fn sites_of(lines: [Line]) -> List<Site> {
+  claim are_sites_of(result, lines)
+
+  var sites = List<Site>()
+  for at, line in lines {
+    invariant are_sites_of(sites, lines[..at])
+
+    if line.entry is :site(name) { sites.push(Site { name }) }
+    edit site = sites.last() else continue
+    match line.entry {
+      :season(_) | :site(_) | :switched_off_site => {}
+      :open(run) => site.open.push(run)
+      :closed(run) => site.closed.push(run)
+      :booked(stay) => site.stays.push(stay)
+    }
+  }
+
+  sites
 }
 
 // Whether there's a site for each site line, with just the dates that are written under it.
@@ -130,7 +131,7 @@ pub fn Calendar.index(self) -> List<Text> { @sites.map(site => site.name) }
 // Reads just the site index, from a calendar or from a file that only has site lines.
 pub fn read_index(file: [u8]) -> List<Text> { list_sites(entries.read_lines(file)) }
 
-fn list_sites(lines: [Line]) -> List<Text> {
+pub fn list_sites(lines: [Line]) -> List<Text> {
   proved require entries.are_in_order(lines)
   claim succeeds == written.is_index(lines)
   claim if succeeds { result == written.names(lines) }
@@ -139,12 +140,6 @@ fn list_sites(lines: [Line]) -> List<Text> {
   index: List<Text> = lines.filter_map(line => if line.entry is :site(name) { name } else { none })
   check_site_count(index.size)
   index
-}
-
-// Returns the site that a line of dates belongs to, given the sites that have been read so far.
-fn site_above(edit sites: List<Site>, line: Line) -> edit Site fails Mistake {
-  if sites.is_empty() { fail Mistake.dates_without_site(line.number) }
-  sites[sites.size - 1]
 }
 
 fn find_season(lines: [Line]) -> Nights {
@@ -211,6 +206,34 @@ fn check_no_dates_are_left_behind(lines: [Line]) {
       :open(_) | :closed(_) | :booked(_) => if comment_line is some(number) {
         fail Mistake.dates_left_behind(number)
       }
+    }
+  }
+}
+
+fn check_dates_are_in_place(lines: [Line], season: Nights) {
+  claim succeeds == every at in 0..lines.size {
+    written.is_in_place(lines[at].entry, written.site_count(lines[..at]), season)
+  }
+
+  var has_site_above = false
+  for at, line in lines {
+    invariant has_site_above == (written.site_count(lines[..at]) > 0)
+    invariant every done in 0..at {
+      written.is_in_place(lines[done].entry, written.site_count(lines[..done]), season)
+    }
+
+    match line.entry {
+      :season(_) | :switched_off_site => {}
+      :site(_) => has_site_above = true
+      :open(_) | :closed(_) | :booked(_) => if not has_site_above {
+        fail Mistake.dates_without_site(line.number)
+      }
+    }
+
+    // Dates may run over the season's edge, but if they miss it altogether, that's likely a wrong
+    // year, and the nights that were meant would be packed wrongly.
+    if line.entry.nights() is some(run) and run.overlap(season) is none {
+      fail Mistake.outside_season(line.number, season)
     }
   }
 }

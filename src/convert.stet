@@ -6,8 +6,9 @@ import ./entries { Line, read_lines }
 import ./packed_file { holds, is_sound, was_made_with }
 import ./written
 
-// The sites' names, and their nights in the same order.
-pub data Unpacked { index: List<Text>, free: Availability } where free.site_count == index.size
+// The sites' names, their nights in the same order, and the lines that the index was read from.
+pub data Unpacked { index: List<Text>, free: Availability, lines: List<Line> }
+  where free.site_count == index.size
 
 // Turns a calendar's text into a packed file.
 pub fn pack(text: [u8]) -> List<u8> {
@@ -36,11 +37,13 @@ pub fn unpack(file: [u8], index_text: [u8]) -> Unpacked {
     holds(file, result.free)
       and read_lines(index_text) returns lines
       and result.index == written.names(lines)
+      and result.lines == lines
   }
 
-  index = calendar.read_index(index_text)
+  lines = read_lines(index_text)
+  index = calendar.list_sites(lines)
   free = packed_file.decode(file, index)
-  Unpacked { index, free }
+  Unpacked { index, free, lines }
 }
 
 pub spec fn is_packing_of(file: [u8], lines: [Line]) -> Bool {

@@ -12,6 +12,7 @@ import ./packed_file { signature }
 import ./report
 import ./search
 import ./site_index
+import ./staleness
 import ./written
 
 // A save adds to these, and doesn't replace the file that they may be redirected to.
@@ -62,6 +63,7 @@ table Trouble  | exit_code: u8 {
   cannot_run   | 2
   damaged_file | 3
   other_layout | 4
+  out_of_date  | 6
 }
 
 data Refusal { trouble: Trouble, message: Text }
@@ -228,19 +230,21 @@ fn find(source: cli.File, sites: cli.File, stay: Stay, prefer: cli.AnyText?) -> 
           and io.printed() == report.answer_text(stay, answer, unpacked.index)
           and (result == :no_room) == (answer is :no_room(_))
           and entries.read_lines(text) returns lines
+          and staleness.is_up_to_date(unpacked.free, lines)
           and offers_no_taken_night(answer, lines)
       }
     }
   }
 
-  // It only refuses what can't be unpacked, a name that no site has, or a stay outside the season,
-  // and then prints nothing.
+  // It only refuses what can't be unpacked, a file that's out of date, a name that no site has, or
+  // a stay outside the season, and then prints nothing.
   claim if fails Refusal(_) {
     io.printed() == [] and any io.read(file_path, _) returned file {
       any io.read(index_path, _) returned text {
         file_path == source.path()
           and index_path == sites.path()
           and if convert.unpack(file, text) returns unpacked
+              and staleness.is_up_to_date(unpacked.free, unpacked.lines)
               and read_preferred(prefer, unpacked.index) returns preferred {
                 search.find_room(unpacked.free, stay, preferred) fails
               }
@@ -249,6 +253,10 @@ fn find(source: cli.File, sites: cli.File, stay: Stay, prefer: cli.AnyText?) -> 
   }
 
   unpacked = load(source, sites)
+  staleness.check(unpacked.free, unpacked.lines) catch e {
+    fail refusal(:out_of_date, source, "{e}")
+  }
+
   preferred = read_preferred(prefer, unpacked.index)
   prove if preferred is some(site) { site < unpacked.free.site_count }
   answer = search.find_room(unpacked.free, stay, preferred) catch e {

@@ -769,3 +769,69 @@ test "a site that's been booked since the last pack isn't offered" with scenario
     expect find_in_summer(packed + booking).exit_code == 5
   })
 }
+
+const summer_start = """
+  season 2027-07-01 through 2027-07-10
+  site Pine
+    open 2027-07-01 through 2027-07-10
+    booked 2027-07-01 departs 2027-07-03
+
+  """
+const nest = "site Eagle’s Nest\n{all_season}"
+const meadow = "site Meadow\n  closed 2027-07-01 through 2027-07-10\n"
+const late_booking = "  booked 2027-07-08 departs 2027-07-12\n"
+
+fn with_summer_packed(scene: fn()) {
+  with_tool(() => {
+    expect pack_summer("{summer_start}{late_booking}{nest}{meadow}") == CommandResult {}
+    scene()
+  })
+}
+
+test "unpack still reads a file that find refuses as out of date" with scenarios {
+  stdout = """
+    season 2027-07-01 through 2027-07-10
+
+    site Pine
+      free 2027-07-03 through 2027-07-07 (5 nights)
+
+    site Eagle’s Nest
+      free 2027-07-01 through 2027-07-10 (10 nights)
+
+    site Meadow
+      no free nights
+
+    """
+  with_summer_packed(() => {
+    expect find_in_summer("{summer_start}{late_booking}{nest}{booking}{meadow}")
+      == out_of_date("Eagle’s Nest", "2027-07-03")
+    expect run_command("unpack summer.camp --sites index") == CommandResult { stdout }
+  })
+}
+
+test "out of date comes after what unpack refuses, and before the name or the stay" with scenarios {
+  index = """
+    site Pine
+      closed 2027-07-07 through 2027-07-09
+    site Eagle’s Nest
+      closed 2027-07-01
+    site Meadow
+
+    """
+  with_summer_packed(() => {
+    expect find_in_summer("{index}site Pine").exit_code == 1
+    expect find_in_summer("{index}site Ridge").exit_code == 4
+    expect find_in_summer(index, "--prefer Birch") == out_of_date("Pine", "2027-07-07")
+    expect run_command("find summer.camp -s index --arrive 2027-07-10 --depart 2027-07-12")
+      == out_of_date("Pine", "2027-07-07")
+  })
+}
+
+test "a closure below what looks like a switched-off site counts for the site above"
+    with scenarios {
+  with_tool(() => {
+    expect pack_summer("{july}site A\n{all_season}") == CommandResult {}
+    expect find_in_summer("site A\n# site flooded\nclosed 2027-07-04")
+      == out_of_date("A", "2027-07-04")
+  })
+}
