@@ -835,3 +835,30 @@ test "a closure below what looks like a switched-off site counts for the site ab
       == out_of_date("A", "2027-07-04")
   })
 }
+
+test "find matches the model, whatever dates its index has" (start: model.Start, seed: u32)
+    with scenarios {
+  var rng = random.new(seed)
+  grid = random_grid(start, edit rng)
+  length = grid.rows[0].size
+  dates = "--arrive {model.date(start, 0)} --depart {model.date(start, 1)}"
+  (exit_code, stdout) = grid.answer(0, 1)
+  with_tool(() => {
+    expect pack_summer(grid.calendar()) == CommandResult {}
+    for count in [1, 3, 20] {
+      remarks = List.filled_by(count, _ => {
+        span = model.Span { from: rng.below(length + 1), extra_nights: rng.below(4) }
+        kind = model.Kind.all[rng.below(3)]
+        model.Remark { site: rng.below(grid.rows.size + 1) - 1, dates: model.Dates { kind, span } }
+      })
+
+      write_file("index", grid.index(remarks))
+      found = run_command("find summer.camp -s index {dates}")
+      if grid.first_stale_night(remarks) is some((site, date)) {
+        expect found == out_of_date("{site}", date)
+      } else {
+        expect found == CommandResult { exit_code, stdout }
+      }
+    }
+  })
+}

@@ -160,6 +160,36 @@ pub fn Grid.calendar(self) -> Text {
   text
 }
 
+// A line of dates in an index. One for site -1 is above the first site.
+pub data Remark { site: Int, dates: Dates }
+
+// Returns an index of the grid's sites with these lines in it, and a season of its own.
+pub fn Grid.index(self, remarks: [Remark]) -> Text {
+  var text = "season {date(@start, 0)}\n"
+  for site in -1..@rows.size {
+    if site >= 0 { text.add("site {site}\n") }
+    for remark in remarks {
+      if remark.site == site { text.add(line_text(@start, remark.dates)) }
+    }
+  }
+
+  text
+}
+
+// Returns the first site that's free on a night which its lines book or close, and the first date.
+pub fn Grid.first_stale_night(self, remarks: [Remark]) -> (Int, Text)? {
+  for site, row in @rows {
+    taken = remarks.filter(remark => remark.site == site and remark.dates.kind != :open)
+    for night, is_free in row {
+      if is_free and taken.any(remark => remark.dates.span.has(night)) {
+        return (site, date(@start, night))
+      }
+    }
+  }
+
+  none
+}
+
 data Vacancy { site: Int, from: Int, end: Int }
 
 // Returns the whole free ranges that have the night, from the shortest, and then by site.
