@@ -862,3 +862,21 @@ test "find matches the model, whatever dates its index has" (start: model.Start,
     }
   })
 }
+
+fn never_open(file: Str, line: Int) -> CommandResult {
+  refused(1, "{file}: line {line}: this site is booked but never open")
+}
+
+test "a comment that's wrapped before the word site doesn't take a booking" with scenarios {
+  wrapped = """
+    season 2027-07-01 through 2027-07-10
+    site A
+      open 2027-07-01 through 2027-07-10 # keep this
+    site near the lake
+      booked 2027-07-03 departs 2027-07-06
+    """
+  with_tool(() => {
+    expect pack_summer(wrapped) == never_open("summer.txt", 4)
+    expect read_file_bytes("summer.camp") is none
+  })
+}
