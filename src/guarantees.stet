@@ -83,6 +83,20 @@ pub proof fn no_date_hides_in_a_name(text: [u8], at: Size, start: Size, night: N
   }
 }
 
+// No booking is lost to a site that's never open, such as the end of a wrapped comment.
+pub proof fn no_booking_goes_to_a_site_that_never_opens(text: [u8], at: Size) {
+  claim if read_lines(text) returns lines
+      and lines.get(at)?.entry is some(:booked(_))
+      and pack(text) succeeds {
+    site_above = written.site_count(lines[..at]) - 1
+    written.open(written.under(lines, site_above)).size > 0
+  }
+
+  if read_lines(text) returns lines and at < lines.size and lines[at].entry is :booked(stay) {
+    written.stay_is_under_its_site(lines, at, stay)
+  }
+}
+
 // Whether the runs have just the nights of the season on which the lines leave that site free.
 spec fn are_free_nights(runs: [Nights], season: Nights, lines: [Line], site: Int) -> Bool {
   every night: Int {
