@@ -35,7 +35,8 @@ None.
   departs on the season's first day.
 - A season has no longest length.
 - Two stays at one site can't share a night, even one that's outside the season. Open and closed
-  dates may overlap freely, and a stay may be on a night when the site is closed or isn't open.
+  dates may overlap freely, and a stay may be on a night when the site is closed or isn't open, so
+  long as the site has some `open` line.
 - A stay lasts at least one night.
 - A calendar or an index needs at least one site. The `season` line may be anywhere.
 - Two sites can't have names that differ only in case, or in invisible characters such as a
@@ -47,7 +48,8 @@ None.
 - In an index, every line has to be readable, so that a mistyped `site` line isn't skipped. But its
   dates aren't checked against the season or each other.
 - Only the first mistake that's found is reported. If dates are left below several switched-off
-  sites, the message gives the nearest one's line.
+  sites, the message gives the nearest one's line. A site that's booked but never open is only
+  reported if the calendar has no other mistake.
 - Lines may end in LF or CR LF, and the file may begin with a byte order mark. A CR by itself is
   refused. So is any other line break in the middle of a line, such as a form feed or U+2028, since
   it could hide a booking in a comment. So is any other control character but a tab, even in a

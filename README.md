@@ -138,7 +138,13 @@ write `# Site flooded`, or put the comment at the end of the dates. And it misse
 been deleted, or changed in another way, as to `# Site B` or `# old site B`. Those dates still go to
 the site above.
 
-Only `pack` makes these two refusals. `unpack` and `find` take an index with either slip in it.
+`pack` refuses a site that has a `booked` line but no `open` line at all. It may be the end of a
+comment that an editor wrapped before the word `site`, which has taken the bookings of the site
+above. A site with no dates, or only closures, is fine, and so is a stay on a closed or unopened
+night at a site with some `open` line. So the rule misses a wrapped comment that takes only
+closures, or that takes an `open` line along with the bookings.
+
+Only `pack` makes these three refusals. `unpack` and `find` take an index with any of these slips.
 
 ## The packed file
 It has a 49-byte header with the season, the number of sites and a SHA-256 fingerprint of the index,
@@ -161,6 +167,7 @@ These hold for every input. [src/written.stet](src/written.stet) says what a cal
   - each line of dates has a site above it, and a night in the season
   - no dates are left below a switched-off site
   - no site is booked twice for one night
+  - each site that has a `booked` line has an `open` line
 - If `pack` takes a calendar, `unpack` gets the same site index from it.
 
 **Packing and unpacking**

@@ -24,6 +24,7 @@ test "dates that run over the season's edge don't reach a neighbor's nights" {
     site B
       open 2027-12-01 through 2028-01-31
     site C
+      open 2027-12-31
       booked 2027-12-20 departs 2028-01-05
     site D
     """

@@ -28,6 +28,7 @@ pub type Mistake =
   | dates_without_site(line: Int)
   | outside_season(line: Int, season: Nights)
   | double_booking(site: Text, night: Night)
+  | never_open(line: Int)
 
 Mistake is Shown {
   fn text(self) -> Text {
@@ -46,6 +47,7 @@ Mistake is Shown {
       :outside_season(line, season) =>
         "line {line}: none of these nights is in the season, {season}"
       :double_booking(site, night) => "site {site} is booked twice on the night of {date_of(night)}"
+      :never_open(line) => "line {line}: this site is booked but never open"
     }
   }
 }
@@ -91,6 +93,7 @@ fn assemble(lines: [Line]) -> Calendar {
     }
   }
 
+  check_booked_sites_open(sites, lines)
   Calendar { season, sites }
 }
 
@@ -236,6 +239,17 @@ fn check_dates_are_in_place(lines: [Line], season: Nights) {
       fail Mistake.outside_season(line.number, season)
     }
   }
+}
+
+// A site that's booked but never open may be the end of a comment that was wrapped before the word
+// "site", which has taken the bookings of the site above.
+fn check_booked_sites_open(sites: [Site], lines: [Line]) {
+  proved require are_sites_of(sites, lines)
+  claim fails == written.books_a_site_that_never_opens(lines)
+
+  at = sites.find_where(site => site.open.is_empty() and not site.stays.is_empty()) else return
+  site_lines = lines.filter(line => line.entry is :site(_))
+  fail Mistake.never_open(site_lines[at].number)
 }
 
 fn check_site_count(count: Size) {

@@ -130,7 +130,7 @@ test "dates above the first site are refused" {
 
 test "dates may run over the season's edge" {
   line = each("booked 2027-06-28 departs 2027-07-02", "open 2027-07-31 through 2027-09-01")
-  expect mistake_in("{july}site A\n{line}") == "nothing"
+  expect mistake_in("{july}site A\nopen 2027-07-04\n{line}") == "nothing"
 }
 
 test "dates that miss the season are refused" {
@@ -140,7 +140,7 @@ test "dates that miss the season are refused" {
 }
 
 test "one party can arrive on the day that another leaves, but no earlier" {
-  later = "{july}site A\nbooked 2027-07-04 departs 2027-07-06\n"
+  later = "{july}site A\nopen 2027-07-04\nbooked 2027-07-04 departs 2027-07-06\n"
   expect mistake_in("{later}booked 2027-07-01 departs 2027-07-04") == "nothing"
   expect mistake_in("{later}booked 2027-07-{each("01", "04")} departs 2027-07-{each("05", "20")}")
     == "site A is booked twice on the night of 2027-07-04"
@@ -161,8 +161,33 @@ test "a double booking is refused at any site, with lines between, and outside t
 }
 
 test "two sites can be booked for the same night" {
+  dates = "open 2027-07-04\nbooked 2027-07-04 departs 2027-07-06\n"
+  expect mistake_in("{july}site A\n{dates}site B\n{dates}") == "nothing"
+}
+
+const booked_site = "{july}site A\nbooked 2027-07-04 departs 2027-07-06\n"
+
+test "a booked site needs an open line of its own, though not in an index" {
+  text =
+    "{booked_site}{each("", "closed 2027-07-09\n", "# open 2027-07-04\n")}site B\nopen 2027-07-04"
+  expect mistake_in(text) == "line 2: this site is booked but never open"
+  expect read_index(text) == ["A", "B"]
+}
+
+test "any open line will do for a booked site, and other sites need none" {
+  expect mistake_in("{booked_site}closed 2027-07-04\nopen 2027-07-20") == "nothing"
+  expect mistake_in("{july}site A\nsite B\nclosed 2027-07-04") == "nothing"
+}
+
+test "any other mistake is reported ahead of a site that's never open" {
   booking = "booked 2027-07-04 departs 2027-07-06\n"
-  expect mistake_in("{july}site A\n{booking}site B\n{booking}") == "nothing"
+  expect read("site A\n{booking}") fails Mistake.no_season
+  expect read("{booked_site}{july}") fails Mistake.second_season(4, 1)
+  expect read("{booked_site}site a") fails Mistake.repeated_site(4, 2)
+  expect read("{booked_site}site B 2027-07-04") fails Mistake.date_in_name(4)
+  expect read("{booked_site}# site B\nclosed 2027-07-04") fails Mistake.dates_left_behind(4)
+  expect read("{booked_site}site B\nopen 2028-07-04") fails Mistake.outside_season(5, _)
+  expect read("{booked_site}site B\n{booking}{booking}") fails Mistake.double_booking("B", _)
 }
 
 test "the index is the same from a calendar as from its site lines" {

@@ -89,6 +89,10 @@ fn dates_left_behind(file: Str, line: Int) -> CommandResult {
   )
 }
 
+fn never_open(file: Str, line: Int) -> CommandResult {
+  refused(1, "{file}: line {line}: this site is booked but never open")
+}
+
 test "the dates of a site that's switched off don't go to the site above" with scenarios {
   start = "season 2027-07-01 through 2027-07-10\nsite A\n  open 2027-07-01 through 2027-07-03\n"
   open = "  open 2027-07-01 through 2027-07-10\n"
@@ -339,8 +343,14 @@ test "packing and unpacking matches the model" (
   season: model.Span,
   sites: model.Sites,
 ) with scenarios {
-  (text, expected) = model.calendar_and_report(start, season, sites)
+  opened = sites.map(drawn => model.opened(drawn, season))
+  (text, expected) = model.calendar_and_report(start, season, opened)
   with_tool(() => {
+    if model.never_open_line(season, sites) is some(line) {
+      write_file("unopened", model.calendar_and_report(start, season, sites).0)
+      expect run_command("pack unopened -o packed") == never_open("unopened", line)
+    }
+
     write_file("calendar", text)
     expect run_command("pack calendar -o packed") == CommandResult {}
     expect run_command("unpack packed -s calendar") == CommandResult { stdout: expected }
@@ -358,7 +368,8 @@ test "switching a site off never changes another's nights" (
     write_file("calendar", text)
     packing = run_command("pack calendar -o packed")
     match outcome {
-      :blamed(line) => expect packing == dates_left_behind("calendar", line)
+      :left_behind(line) => expect packing == dates_left_behind("calendar", line)
+      :never_open(line) => expect packing == never_open("calendar", line)
       :report(expected) => {
         expect packing == CommandResult {}
         expect run_command("unpack packed -s calendar") == CommandResult { stdout: expected }
@@ -861,10 +872,6 @@ test "find matches the model, whatever dates its index has" (start: model.Start,
       }
     }
   })
-}
-
-fn never_open(file: Str, line: Int) -> CommandResult {
-  refused(1, "{file}: line {line}: this site is booked but never open")
 }
 
 test "a comment that's wrapped before the word site doesn't take a booking" with scenarios {

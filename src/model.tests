@@ -58,6 +58,22 @@ fn acceptable(lines: [Dates], season: Span) -> List<Dates> {
   kept
 }
 
+fn is_booked_but_never_open(lines: [Dates]) -> Bool {
+  kinds = lines.map(line => line.kind)
+  kinds.has(:booked) and not kinds.has(:open)
+}
+
+// If a site is booked but never open, opens it for just one of its stays, which frees no night.
+pub fn opened(drawn: [Dates], season: Span) -> List<Dates> {
+  var lines = acceptable(drawn, season)
+  if is_booked_but_never_open(lines)
+      and lines.first_where(line => line.kind == :booked) is some(stay) {
+    lines.push(Dates { kind: :open, span: stay.span })
+  }
+
+  lines
+}
+
 fn line_text(start: Start, line: Dates) -> Text {
   span = line.span
   if line.kind == :booked {
@@ -100,6 +116,18 @@ pub fn calendar_and_report(start: Start, season: Span, sites: Sites) -> (Text, T
   (calendar, report)
 }
 
+// Returns the line in that calendar of the first site that's booked but never open.
+pub fn never_open_line(season: Span, sites: Sites) -> Int? {
+  var site_line = 2
+  for drawn in sites {
+    lines = acceptable(drawn, season)
+    if is_booked_but_never_open(lines) { return site_line }
+    site_line += 1 + lines.size
+  }
+
+  none
+}
+
 // Ways to comment out a line.
 pub table Marks | text: Str {
   spaced        | "# "
@@ -114,7 +142,7 @@ pub data Listing { dates: List<Dates>, marks: Marks?, missed: Offset? }
 pub type Listings = List<Listing> where it.size <= 6
 
 // Either what unpacking should print, or the line that packing should blame.
-pub type Outcome = report(Text) | blamed(line: Int)
+pub type Outcome = report(Text) | left_behind(line: Int) | never_open(line: Int)
 
 // Returns a calendar's text, and what should come of it. A site that's switched off has no effect
 // on the others, or else the pack stops.
@@ -125,7 +153,7 @@ pub fn calendar_with_sites_off(
   others: Listings,
 ) -> (Text, Outcome) {
   var (calendar, report) = calendar_and_report(start, season, [first])
-  var blamed = List<Int>()
+  var blamed = List<Int>(), never_open = never_open_line(season, [first])
   for at, site in others {
     lines = acceptable(site.dates, season)
     marks = site.marks?.text else ""
@@ -139,10 +167,12 @@ pub fn calendar_with_sites_off(
 
     if site.marks is none {
       report.add("\nsite Lot {at}\n{free_text(start, season, lines)}")
+      if never_open is none and is_booked_but_never_open(lines) { never_open = site_line }
     }
   }
 
-  (calendar, if blamed.first() is some(line) { :blamed(line) } else { :report(report) })
+  if blamed.first() is some(line) { return (calendar, :left_behind(line)) }
+  (calendar, if never_open is some(line) { :never_open(line) } else { :report(report) })
 }
 
 // For each site, whether it's free on each night of a season that begins at the start.

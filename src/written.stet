@@ -46,6 +46,7 @@ pub spec fn is_calendar(lines: [Line]) -> Bool {
     and has_sound_dates(lines)
     and not has_date_in_a_name(lines)
     and not leaves_dates_behind(lines)
+    and not books_a_site_that_never_opens(lines)
 }
 
 pub spec fn has_sound_dates(lines: [Line]) -> Bool {
@@ -98,6 +99,13 @@ pub spec fn is_below_switched_off_site(lines: [Line], at: Int) -> Bool {
   at <= lines.size and any comment in 0..at {
     lines[comment].entry is :switched_off_site
       and every between in comment..at { lines[between].entry is not :site(_) }
+  }
+}
+
+pub spec fn books_a_site_that_never_opens(lines: [Line]) -> Bool {
+  any site in 0..site_count(lines) {
+    said = under(lines, site)
+    stays(said).size > 0 and open(said).size == 0
   }
 }
 
