@@ -887,3 +887,39 @@ test "a comment that's wrapped before the word site doesn't take a booking" with
     expect read_file_bytes("summer.camp") is none
   })
 }
+
+test "no command takes a site that's listed twice, by its apostrophe" with scenarios {
+  twice = "{july}site Eagle's Nest\n{all_season}{booking}{nest}"
+  message = "line 5: this site is already listed on line 2"
+  with_summer_packed(() => {
+    expect pack_summer(twice) == refused(1, "summer.txt: {message}")
+    expect find_in_summer(twice) == refused(1, "index: {message}")
+    expect run_command("unpack summer.camp --sites index") == refused(1, "index: {message}")
+  })
+}
+
+test "--prefer takes any apostrophe, and a canceled booking goes unnoticed" with scenarios {
+  canceled = "{summer_start}{nest}  booked 2027-07-11 departs 2027-07-14\n{meadow}"
+  stdout = """
+    stay 2027-07-03 departs 2027-07-06 (3 nights)
+    fits 2 sites
+
+    site Eagle’s Nest
+      free 2027-07-01 through 2027-07-10 (10 nights)
+
+    site Pine
+      free 2027-07-03 through 2027-07-07 (5 nights)
+
+    """
+  with_summer_packed(() => {
+    for name in ["Eagle’s Nest", "eagle's nest", "Eagle‘s Nest"] {
+      expect find_in_summer(canceled, "--prefer \"{name}\"") == CommandResult { stdout }
+    }
+  })
+}
+
+test "a changed apostrophe is another layout" with scenarios {
+  with_summer_packed(() => {
+    expect find_in_summer("site Pine\nsite Eagle's Nest\nsite Meadow").exit_code == 4
+  })
+}
