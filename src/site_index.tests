@@ -1,4 +1,5 @@
 import codec
+import random
 import ./calendar
 
 // Files that are already packed depend on this value, which another SHA-256 program worked out.
@@ -53,5 +54,35 @@ test "a name finds a site just when a calendar would refuse it as a repeat of th
         expect calendar.read_index(both) fails calendar.Mistake.repeated_site(2, 1)
       }
     }
+  }
+}
+
+// Each row has the ways to type what counts as one character.
+const spellings: List<List<Text>> = [
+  ["'", "\u{2018}", "\u{2019}", "\u{200b}\u{2019}"],
+  ["o", "O"],
+  ["\u{e9}", "\u{c9}", "e\u{301}"],
+  ["`"],
+  ["\u{2bc}"],
+  ["\u{201d}"],
+]
+
+fn spell(rows: [Int], edit rng: random.Rng) -> Text {
+  rows.map(row => spellings[row][rng.below(spellings[row].size)]).join("")
+}
+
+test "two names are one site exactly when they differ only in how they're typed" (seed: u32) {
+  var rng = random.new(seed)
+  rows = List.filled_by(1 + rng.below(12), _ => rng.below(spellings.size))
+  other_rows = rows.map(row => if rng.below(8) == 0 { rng.below(spellings.size) } else { row })
+  name = spell(rows, edit rng)
+  other = spell(other_rows, edit rng)
+
+  expect (position_of(calendar.read_index("site {name}"), other) == 0) == (rows == other_rows)
+  both = "site {name}\nsite {other}"
+  if rows == other_rows {
+    expect calendar.read_index(both) fails calendar.Mistake.repeated_site(2, 1)
+  } else {
+    expect calendar.read_index(both).size == 2
   }
 }
