@@ -39,12 +39,13 @@ None.
   long as the site has some `open` line.
 - A stay lasts at least one night.
 - A calendar or an index needs at least one site. The `season` line may be anywhere.
-- Two sites can't have names that differ only in case, or in invisible characters such as a
-  zero-width space. A name needs something that can be seen, and can't have control characters.
-  Look-alike letters, such as a Latin A and a Cyrillic А, make different names.
-- A renamed site is another layout, even if only a letter's case or an invisible character has
-  changed. The spacing in a name, and whether an accent was typed as one character or two, don't
-  change the layout.
+- Two sites can't have names that differ only in invisible characters, such as a zero-width space. A
+  name needs something that can be seen, and can't have control characters. Look-alike letters, such
+  as a Latin A and a Cyrillic А, make different names. So does any mark that's used as an apostrophe
+  but isn't one of README.md's three, such as ʼ (U+02BC).
+- A renamed site is another layout, even if only a letter's case, an apostrophe or an invisible
+  character has changed. The spacing in a name, and whether an accent was typed as one character or
+  two, don't change the layout.
 - In an index, every line has to be readable, so that a mistyped `site` line isn't skipped. But its
   dates aren't checked against the season or each other.
 - Only the first mistake that's found is reported. If dates are left below several switched-off

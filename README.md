@@ -94,8 +94,9 @@ index of just `site` lines never makes a file out of date.
       --prefer "cabin #2"
 
 NAME is the whole name of a site in the index. Two names match if a calendar would refuse them as a
-repeated site, so case and extra spaces don't count, but `Cabin` isn't enough. A name that matches
-no site, or an empty one, exits with 2. The answer spells the name as the index does, with no mark.
+repeated site, so case, extra spaces and the curl of an apostrophe don't count, but `Cabin` isn't
+enough. A name that matches no site, or an empty one, exits with 2. The answer spells the name as
+the index does, with no mark.
 
 - **In a list,** the preferred site comes first if it fits, and the others keep their order.
 - **In a plan,** on arrival and at each move, the party takes the preferred site if it's free that
@@ -119,6 +120,9 @@ and a night goes by the date on which it begins.
 A site is free when it's open, not closed and not booked, whatever the order of those lines.
 Indentation and blank lines don't matter. `#` begins a comment, except on a `site` line, where it's
 part of the name.
+
+All three commands refuse a site that's listed twice. Upper and lower case count as the same, and so
+do the marks `'`, `‘` and `’`.
 
 A booking that's been joined on to a comment is part of the comment, since it can't be told from a
 canceled one. So in `open 2027-07-01 # July booked 2027-07-01 departs 2027-07-02` it takes up no

@@ -187,11 +187,13 @@ fn parse_name(words: [Str]) -> Text {
   name
 }
 
-// Returns a key that's the same for names that differ only in case, or in what can't be seen. The
-// name itself keeps its invisible characters, since emoji and some scripts are drawn by them.
+// Returns a key that's the same for names that differ only in case, in the curl of an apostrophe or
+// in what can't be seen. The name itself keeps its invisible characters, since emoji and some
+// scripts are drawn by them.
 pub fn name_key(name: Str) -> Text {
   visible = unicode.split_where(name, char => unicode.is_default_ignorable(char)).join("")
-  unicode.name_key(unicode.words(visible).join(" "))
+  straight = visible.replace("\u{2018}", "'").replace("\u{2019}", "'")
+  unicode.name_key(unicode.words(straight).join(" "))
 }
 
 fn parse_nights(keyword: Str, words: [Str]) -> Nights {
