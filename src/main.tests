@@ -923,3 +923,25 @@ test "a changed apostrophe is another layout" with scenarios {
     expect find_in_summer("site Pine\nsite Eagle's Nest\nsite Meadow").exit_code == 4
   })
 }
+
+test "an option that's given twice is refused, before any file is read or written" with scenarios {
+  find = "find none -s none --arrive 2027-07-03 --depart 2027-07-06"
+  with_summer_packed(() => {
+    expect find_in_summer("{summer_start}{nest}{meadow}", "--prefer Meadow --prefer Pine")
+      == refused(2, "--prefer was given twice (see --help)")
+    for (command, option) in [
+      ("pack summer.txt --out a --out b", "--out"),
+      ("pack summer.txt -oa --out=a", "--out"),
+      ("pack none --out a -o b", "--out"),
+      ("unpack none -s none -s none", "--sites"),
+      ("{find} --sites none", "--sites"),
+      ("{find} --arrive 2027-07-03", "--arrive"),
+      ("{find} --depart=2027-07-07", "--depart"),
+      ("{find} --prefer A --prefer A", "--prefer"),
+    ] {
+      expect run_command(command) == refused(2, "{option} was given twice (see --help)")
+    }
+
+    expect read_file_bytes("a") is none and read_file_bytes("b") is none
+  })
+}
