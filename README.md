@@ -36,6 +36,9 @@ A file that standard output is redirected to is outside that rule, since the she
 `--out /dev/stdout >> FILE` adds to the file, and with `1<> FILE` it writes over its start. A calendar
 or an index is spared only if `--sites` would take it, so one with a mistyped line isn't.
 
+An option that takes a value can only be given once, in its long or short form, even if the values
+match. A repeat exits with 2, before any file is read or written.
+
 | Exit code | Meaning |
 |-|-|
 | 1 | The calendar or the index has a mistake |

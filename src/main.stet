@@ -387,7 +387,7 @@ fn main() -> u8 {
   claim if run called { (result == 0) == (run returned :done) }
   claim if run called { (result == 5) == (run returned :no_room) }
 
-  command = cli.read<Command>("campbits") catch e { return cli.report(e) }
+  command = cli.read<Command>("campbits", reject_repeats: true) catch e { return cli.report(e) }
   outcome = run(command) catch e {
     return match e {
       Refusal(refused) => complain(refused.trouble, refused.message)
