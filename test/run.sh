@@ -117,6 +117,19 @@ no room
   nothing free 2100-02-28 (1 night)
 END
 
+# The last site is closed on the very last night, which makes the file out of date.
+echo 'closed 9999-12-31' >> long
+expect_exit 6 find packed --sites long --arrive 0000-01-01 --depart 0000-01-02
+diff /dev/null out
+grep -q 'site 99 free on the night of 9999-12-31' err
+
+# 500,000 closures each cover nearly all of that season, but its nights are only searched once.
+printf 'season 0000-01-01 through 9999-12-31\nsite A\nopen 0000-01-01\n' > shut
+expect_exit 0 pack shut --out packed
+awk 'BEGIN { for (n = 0; n < 500000; n++) print "closed 0000-01-02 through 9999-12-31" }' >> shut
+timeout 60 "$PROGRAM" find packed --sites shut --arrive 0000-01-01 --depart 0000-01-02 > out
+[ "$(sed -n 2p out)" = 'fits 1 site' ]
+
 # 10,000 sites each have a stay from the 10th to the 20th of every month, listed latest first.
 awk 'BEGIN {
   print "season 2028-01-01 through 2028-12-31"
