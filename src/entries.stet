@@ -191,9 +191,12 @@ fn parse_name(words: [Str]) -> Text {
 // in what can't be seen. The name itself keeps its invisible characters, since emoji and some
 // scripts are drawn by them.
 pub fn name_key(name: Str) -> Text {
-  visible = unicode.split_where(name, char => unicode.is_default_ignorable(char)).join("")
-  straight = visible.replace("\u{2018}", "'").replace("\u{2019}", "'")
-  unicode.name_key(unicode.words(straight).join(" "))
+  var visible = unicode.split_where(name, char => unicode.is_default_ignorable(char)).join("")
+  if not visible.is_ascii() {
+    visible = visible.replace("\u{2018}", "'").replace("\u{2019}", "'")
+  }
+
+  unicode.name_key(unicode.words(visible).join(" "))
 }
 
 fn parse_nights(keyword: Str, words: [Str]) -> Nights {
