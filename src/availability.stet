@@ -109,8 +109,19 @@ pub fn Availability.first_free_night(self, site: Size, runs: [Nights]) -> Night?
 
   // The search never goes back, so a night is looked at once, however many runs have it.
   row = row_of(@season, site)
+  in_order = runs.sorted_by(run => run.first)
   var bit = row.start
-  for run in runs.sorted_by(run => run.first) {
+  for at, run in in_order {
+    invariant row.start <= bit <= row.end()
+    invariant every night: Int {
+      if in_order[..at].any(done => done.has(night)) { not @is_free(site, night) }
+    }
+
+    // Where a later run begins before this bit, those of its nights have been searched already.
+    invariant every later in at..in_order.size {
+      every night in in_order[later].first..row.night_of(bit) { not @is_free(site, night) }
+    }
+
     part = run.overlap(@season) else continue
     end = row.bit_of(part.last) + 1
     if end <= bit { continue }

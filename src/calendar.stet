@@ -225,13 +225,9 @@ fn check_dates_are_in_place(lines: [Line], season: Nights) {
       written.is_in_place(lines[done].entry, written.site_count(lines[..done]), season)
     }
 
-    match line.entry {
-      :season(_) | :switched_off_site => {}
-      :site(_) => has_site_above = true
-      :open(_) | :closed(_) | :booked(_) => if not has_site_above {
-        fail Mistake.dates_without_site(line.number)
-      }
-    }
+    if line.entry is :site(_) { has_site_above = true }
+    if line.entry is :season(_) | :site(_) | :switched_off_site { continue }
+    if not has_site_above { fail Mistake.dates_without_site(line.number) }
 
     // Dates may run over the season's edge, but if they miss it altogether, that's likely a wrong
     // year, and the nights that were meant would be packed wrongly.

@@ -4,10 +4,17 @@ import ./convert { pack, unpack }
 import ./entries { Line, read_lines }
 import ./nights { Night, Nights, Stay, date_text }
 import ./site_index { digest_of }
+import ./staleness
 import ./written
 
 pub proof fn a_file_unpacks_against_its_own_calendar(text: [u8]) {
   claim if pack(text) returns file { unpack(file, text) succeeds }
+}
+
+pub proof fn a_file_is_up_to_date_with_its_own_calendar(text: [u8]) {
+  claim if pack(text) returns file and unpack(file, text) returns unpacked {
+    staleness.check(unpacked.free, unpacked.lines) succeeds
+  }
 }
 
 // The index may have other dates, or none. Only its names and their order count.

@@ -263,6 +263,8 @@ fn find(source: cli.File, sites: cli.File, stay: Stay, prefer: cli.AnyText?) -> 
     fail refusal(:cannot_run, source, "{e}")
   }
 
+  proof search.only_free_nights_are_offered(unpacked.free, stay, preferred)
+  prove offers_no_taken_night(answer, unpacked.lines)
   report.print_answer(stay, answer, unpacked.index)
   if answer is :no_room(_) { :no_room } else { :done }
 }

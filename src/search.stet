@@ -210,6 +210,18 @@ fn first_leg(free: Availability, stay: Stay) -> Leg {
 // Returns the day on which the party would leave this site.
 fn Offer.departure(self, stay: Stay) -> Night { min(@range.last + 1, stay.departure) }
 
+pub proof fn only_free_nights_are_offered(free: Availability, stay: Stay, preferred: Size?) {
+  require if preferred is some(site) { site < free.site_count }
+
+  claim if find_room(free, stay, preferred) returns answer {
+    every site: Int {
+      every night: Int {
+        if answer.offers(site, night) { free.is_free(site, night) }
+      }
+    }
+  }
+}
+
 // These three say what a party can rely on in a plan, whatever the rule that chose its sites.
 pub proof fn a_plan_has_only_free_nights(free: Availability, stay: Stay, preferred: Size?) {
   require if preferred is some(site) { site < free.site_count }
