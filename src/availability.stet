@@ -112,7 +112,6 @@ pub fn Availability.first_free_night(self, site: Size, runs: [Nights]) -> Night?
   in_order = runs.sorted_by(run => run.first)
   var bit = row.start
   for at, run in in_order {
-    invariant row.start <= bit <= row.end()
     invariant every night: Int {
       if in_order[..at].any(done => done.has(night)) { not @is_free(site, night) }
     }

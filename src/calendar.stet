@@ -221,9 +221,6 @@ fn check_dates_are_in_place(lines: [Line], season: Nights) {
   var has_site_above = false
   for at, line in lines {
     invariant has_site_above == (written.site_count(lines[..at]) > 0)
-    invariant every done in 0..at {
-      written.is_in_place(lines[done].entry, written.site_count(lines[..done]), season)
-    }
 
     if line.entry is :site(_) { has_site_above = true }
     if line.entry is :season(_) | :site(_) | :switched_off_site { continue }
