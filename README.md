@@ -160,7 +160,7 @@ then the bits, and then a CRC-32. [src/packed_file.stet](src/packed_file.stet) h
 ## What's proved
 These hold for every input. [src/written.stet](src/written.stet) says what a calendar's lines mean,
 [src/guarantees.stet](src/guarantees.stet) has the rules that span `pack` and `unpack`, and
-[src/search.stet](src/search.stet) has those for `find`.
+[src/search.stet](src/search.stet) and [src/staleness.stet](src/staleness.stet) have those for `find`.
 
 **Reading a calendar**
 - No line is skipped unless it's blank or a comment. Each line of dates is read as the keyword and
@@ -189,7 +189,11 @@ These hold for every input. [src/written.stet](src/written.stet) says what a cal
   damage could leave the CRC-32 matching, about once in four billion times.
 
 **Finding room,** with or without `--prefer`
-- A site is only offered for nights on which the packed file has it free.
+- A site is only offered for nights on which the packed file has it free, and never for one that
+  `--sites` shows as booked or closed there.
+- A file that unpacks is refused as out of date exactly when it has such a night free. The site and
+  the night that are picked for the message are the first, as described above.
+- A file is never out of date against the calendar that it was packed from.
 - If any sites are free for the whole stay, the answer lists just those, once each, with their whole
   ranges, in the order above.
 - A plan covers each night of the stay exactly once, and no other night, and no plan has fewer
@@ -226,7 +230,8 @@ splitting a line into words.
 ## What's only tested
 - Which names count as the same, and which comments count as switched-off sites.
 - Which characters a line or a name may have.
-- Reading the command line, and that a good one is accepted and starts its command.
+- Reading the command line: that a repeated option is refused, and that a good line is accepted and
+  starts its command.
 - The messages, which refusal comes first, and which exit code each kind of failure gets.
 - The order of the bits in a byte, and that files packed by earlier versions are still read. A
   sample file is compared byte for byte.

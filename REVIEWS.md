@@ -93,3 +93,7 @@ otherwise. The season is 2027-07-01 through 2027-07-10, and "the booking" is
     And if only the first is listed, `--prefer "Eagle’s Nest"` exits with 2.
 16. **An invisible character hides a switched-off site,** a form of point 3 that can't be seen. With a
     zero-width space or U+200E just before `site` in `# site B`, B's `open` line goes to A.
+
+## 2027-01-06, the owner's decisions
+Point 1 is settled as the program has it. Points 2, 9, 10 and 15 now get a refusal, within the limits
+that README.md gives. The others stay as they are.
