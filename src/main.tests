@@ -945,3 +945,129 @@ test "an option that's given twice is refused, before any file is read or writte
     expect read_file_bytes("a") is none and read_file_bytes("b") is none
   })
 }
+
+// It has a byte order mark, CR LF and its season last, and 2100 isn't a leap year.
+const thaw = "\u{feff}site Birch\r\n"
+  + "  booked 2100-02-28 departs 2100-03-02\r\n"
+  + "  closed 2100-03-01 through 2100-03-02\r\n"
+  + "  open 2100-02-26 through 2100-03-03\r\n"
+  + "site Cedar\r\n"
+  + "  open 2100-02-28 through 2100-03-02\r\n"
+  + "site Cr\u{ea}te 1\r\n"
+  + "  open 2100-02-20 through 2100-02-26\r\n"
+  + "  open 2100-03-03 through 2100-03-10\r\n"
+  + "season 2100-02-26 through 2100-03-03\r\n"
+
+test "spacing, line ends and how an accent was typed don't change the layout" with scenarios {
+  stdout = """
+    season 2100-02-26 through 2100-03-03
+
+    site Birch
+      free 2100-02-26 through 2100-02-27 (2 nights)
+      free 2100-03-03 (1 night)
+
+    site Cedar
+      free 2100-02-28 through 2100-03-02 (3 nights)
+
+    site Cr\u{ea}te 1
+      free 2100-02-26 (1 night)
+      free 2100-03-03 (1 night)
+
+    """
+  with_packed(thaw, () => {
+    write_file("index", "site Birch\n  site   Cedar\nsite Cre\u{302}te\t1\n")
+    expect run_command("unpack packed --sites index") == CommandResult { stdout }
+  })
+}
+
+test "a preferred site is passed over until it adds no move" with scenarios {
+  stdout = """
+    stay 2100-02-26 departs 2100-03-04 (6 nights)
+    fits with 2 moves
+
+    site Birch
+      stay 2100-02-26 departs 2100-02-28 (2 nights)
+
+    site Cedar
+      stay 2100-02-28 departs 2100-03-03 (3 nights)
+
+    site Cr\u{ea}te 1
+      stay 2100-03-03 departs 2100-03-04 (1 night)
+
+    """
+  with_packed(thaw, () => {
+    expect find_against(thaw, "2100-02-26", "2100-03-04", prefer: "CR\u{ca}TE 1")
+      == CommandResult { stdout }
+  })
+}
+
+test "a closure that runs past the season makes a file out of date, outside the stay too"
+    with scenarios {
+  flooded = """
+    site Birch
+    site Cedar
+      # site flooded
+      closed 2100-03-01 through 2100-03-05
+    site Cr\u{ea}te 1
+    """
+  with_packed(thaw, () => {
+    expect find_against(flooded, "2100-02-26", "2100-02-27") == refused(
+      6,
+      "packed: this file is out of date: it has site Cedar free on the night of 2100-03-01, "
+        + "which is now booked or closed, so pack the calendar again",
+    )
+  })
+}
+
+test "a change of case is another layout, but damage is reported first" with scenarios {
+  upper = "site BIRCH\nsite Cedar\nsite Cr\u{ea}te 1\n"
+  with_packed(thaw, () => {
+    write_file("index", upper)
+    expect run_command("unpack packed --sites index") == refused(
+      4,
+      "packed: this file was made for a different site layout: "
+        + "sites have been reordered, renamed or replaced",
+    )
+
+    write_file("packed", cut_short)
+    expect run_command("unpack packed --sites index")
+      == refused(3, "packed: this file is damaged: it ends before its header does")
+  })
+}
+
+test "a bad date is reported ahead of a damaged file" with scenarios {
+  with_tool(() => {
+    write_file("packed", cut_short)
+    expect find_against(thaw, "2100-02-29", "2100-03-02")
+      == refused(2, "--arrive: there's no such date as 2100-02-29")
+  })
+}
+
+test "a double booking is refused, with the first night that the stays share" with scenarios {
+  twice = "{july}site A\n{all_season}  booked 2027-07-05 departs 2027-07-08\n{booking}"
+  with_tool(() => {
+    expect pack_calendar(twice)
+      == refused(1, "calendar: site A is booked twice on the night of 2027-07-05")
+  })
+}
+
+// Saves the text as the file "calendar", and packs that into the file "packed".
+fn pack_calendar(text: Str) -> CommandResult {
+  write_file("calendar", text)
+  run_command("pack calendar --out packed")
+}
+
+// Runs a test's commands once that calendar has been packed.
+fn with_packed(text: Str, scene: fn()) {
+  with_tool(() => {
+    expect pack_calendar(text) == CommandResult {}
+    scene()
+  })
+}
+
+// Saves the text as the file "index", and looks for room in "packed" against it.
+fn find_against(text: Str, arrive: Str, depart: Str, prefer: Str? = none) -> CommandResult {
+  write_file("index", text)
+  option = if prefer is some(name) { "--prefer \"{name}\"" } else { "" }
+  run_command("find packed --sites index --arrive {arrive} --depart {depart} {option}")
+}
