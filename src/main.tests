@@ -47,8 +47,8 @@ fn not_replaced(name: Str) -> CommandResult {
 
 test "a packed file takes one bit per site per night, and 53 bytes more" with scenarios {
   with_tool(() => {
-    expect run_command("pack winter.txt --out winter.camp") == CommandResult {}
-    expect read_file_bytes("winter.camp")?.size == 53 + (3 * 77).ceil_div(8)
+    expect run_command("pack winter.txt --out packed") == CommandResult {}
+    expect read_file_bytes("packed")?.size == 53 + (3 * 77).ceil_div(8)
   })
 }
 
@@ -72,25 +72,24 @@ test "a booking that has been joined on to its site's line is refused" with scen
       open 2027-07-01 through 2027-07-10
     """
   with_tool(() => {
-    write_file("summer.txt", joined)
-    expect run_command("pack summer.txt --out summer.camp") == refused(
+    expect pack_calendar(joined) == refused(
       1,
-      "summer.txt: line 2: this site's name has a date in it, but dates belong on a line of their own",
+      "calendar: line 2: this site's name has a date in it, but dates belong on a line of their own",
     )
-    expect read_file_bytes("summer.camp") is none
+    expect read_file_bytes("packed") is none
   })
 }
 
-fn dates_left_behind(file: Str, line: Int) -> CommandResult {
+fn dates_left_behind(line: Int) -> CommandResult {
   refused(
     1,
-    "{file}: line {line}: this comment looks like a site that's switched off, but dates follow it: "
-      + "put # before those dates too, or reword the comment",
+    "calendar: line {line}: this comment looks like a site that's switched off, "
+      + "but dates follow it: put # before those dates too, or reword the comment",
   )
 }
 
-fn never_open(file: Str, line: Int) -> CommandResult {
-  refused(1, "{file}: line {line}: this site is booked but never open")
+fn never_open(line: Int) -> CommandResult {
+  refused(1, "calendar: line {line}: this site is booked but never open")
 }
 
 test "the dates of a site that's switched off don't go to the site above" with scenarios {
@@ -99,9 +98,8 @@ test "the dates of a site that's switched off don't go to the site above" with s
   booked = "  booked 2027-07-03 departs 2027-07-06\n"
   with_tool(() => {
     for rest in ["# site B\n{open}", "  ##site B\n# {open}\n{booked}site C\n"] {
-      write_file("summer.txt", start + rest)
-      expect run_command("pack summer.txt --out summer.camp") == dates_left_behind("summer.txt", 4)
-      expect read_file_bytes("summer.camp") is none
+      expect pack_calendar(start + rest) == dates_left_behind(4)
+      expect read_file_bytes("packed") is none
     }
   })
 }
@@ -142,8 +140,8 @@ test "a pack never replaces notes, or a calendar that it can't read" with scenar
 }
 
 test "a pack replaces an earlier packed file, even one that's empty or damaged" with scenarios {
-  with_winter_packed(() => {
-    file = read_file_bytes("winter.camp") else panic("it wasn't packed")
+  with_packed(winter, () => {
+    file = read_file_bytes("packed") else panic("it wasn't packed")
     for earlier in [file[..], file[..0], file[..5], file[..60], cut_short.bytes] {
       write_file("out", earlier)
       expect run_command("pack short.txt -o out") == CommandResult {}
@@ -153,8 +151,8 @@ test "a pack replaces an earlier packed file, even one that's empty or damaged" 
 }
 
 test "a pack spares a packed file whose first five bytes are damaged or cut short" with scenarios {
-  with_winter_packed(() => {
-    file = read_file_bytes("winter.camp") else panic("it wasn't packed")
+  with_packed(winter, () => {
+    file = read_file_bytes("packed") else panic("it wasn't packed")
     at = each(0..5)
     var changed = copy file
     changed[at] += 1
@@ -217,27 +215,20 @@ const winter_report = """
 
   """
 
-// Runs a test's commands once the winter calendar has been packed into winter.camp.
-fn with_winter_packed(scene: fn()) {
-  with_tool(() => {
-    expect run_command("pack winter.txt --out winter.camp") == CommandResult {}
-    scene()
-  })
-}
-
-fn unpack_against(index: Str) -> CommandResult {
-  write_file("index", index)
-  run_command("unpack winter.camp --sites index")
+// Saves the text as the file "index", and unpacks "packed" against it.
+fn unpack_against(text: Str) -> CommandResult {
+  write_file("index", text)
+  run_command("unpack packed --sites index")
 }
 
 test "free nights come back across the turn of the year and a leap day" with scenarios {
-  with_winter_packed(() => {
+  with_packed(winter, () => {
     expect unpack_against(winter) == CommandResult { stdout: winter_report }
   })
 }
 
 test "only the sites and their order have to stay the same" with scenarios {
-  with_winter_packed(() => {
+  with_packed(winter, () => {
     for index in ["site Lakeside 1\nsite Cabin #2\nsite Meadow", "{winter}\nopen 2028-01-01"] {
       expect unpack_against(index) == CommandResult { stdout: winter_report }
     }
@@ -245,7 +236,7 @@ test "only the sites and their order have to stay the same" with scenarios {
 }
 
 test "what only looks like a slip is packed, and an index may have the slip itself" with scenarios {
-  summer = """
+  lookalikes = """
     season 2027-07-01 through 2027-07-10
     site Lot 2027-07
       open 2027-07-01 through 2027-07-10 # site by the lake
@@ -268,23 +259,19 @@ test "what only looks like a slip is packed, and an index may have the slip itse
       free 2027-07-03 (1 night)
 
     """
+  today = "site Lot 2027-07\n  # site flooded\n  closed 2027-07-04\nsite Open Meadow\n"
   with_tool(() => {
-    write_file("summer.txt", summer)
-    write_file(
-      "today.txt",
-      "site Lot 2027-07\n  # site flooded\n  closed 2027-07-04\nsite Open Meadow\n",
-    )
-    write_file("summer.camp", cut_short)
-    expect run_command("pack summer.txt --out summer.camp") == CommandResult {}
-    for index in ["summer.txt", "today.txt"] {
-      expect run_command("unpack summer.camp --sites {index}") == CommandResult { stdout: expected }
+    write_file("packed", cut_short)
+    expect pack_calendar(lookalikes) == CommandResult {}
+    for index in [lookalikes, today] {
+      expect unpack_against(index) == CommandResult { stdout: expected }
     }
   })
 }
 
 test "a file is refused once sites are added, removed or reordered" with scenarios {
-  start = "winter.camp: this file was made for a different site layout"
-  with_winter_packed(() => {
+  start = "packed: this file was made for a different site layout"
+  with_packed(winter, () => {
     expect unpack_against("{winter}\nsite Ridge")
       == refused(4, "{start}: it has 3 sites, and the index has 4")
     expect unpack_against("site Lakeside 1\nsite Meadow")
@@ -295,18 +282,16 @@ test "a file is refused once sites are added, removed or reordered" with scenari
 }
 
 test "a damaged file is refused" with scenarios {
-  with_winter_packed(() => {
-    var file = read_file_bytes("winter.camp") else panic("it wasn't packed")
-    write_file("winter.camp", file[..60])
-    expect unpack_against(winter) == refused(
-      3,
-      "winter.camp: this file is damaged: it has 60 bytes, but its header calls for 82",
-    )
+  with_packed(winter, () => {
+    var file = read_file_bytes("packed") else panic("it wasn't packed")
+    write_file("packed", file[..60])
+    expect unpack_against(winter)
+      == refused(3, "packed: this file is damaged: it has 60 bytes, but its header calls for 82")
 
     file[60] ^= 1
-    write_file("winter.camp", file)
+    write_file("packed", file)
     expect unpack_against(winter)
-      == refused(3, "winter.camp: this file is damaged: its checksum doesn't match its contents")
+      == refused(3, "packed: this file is damaged: its checksum doesn't match its contents")
 
     expect run_command("unpack winter.txt -s winter.txt")
       == refused(3, "winter.txt: this isn't a packed calendar, or its start is damaged")
@@ -314,24 +299,24 @@ test "a damaged file is refused" with scenarios {
 }
 
 test "damage to a header is explained" with scenarios {
-  with_winter_packed(() => {
-    file = read_file_bytes("winter.camp") else panic("it wasn't packed")
-    start = "winter.camp: this file is damaged"
-    write_file("winter.camp", file[..48])
+  with_packed(winter, () => {
+    file = read_file_bytes("packed") else panic("it wasn't packed")
+    start = "packed: this file is damaged"
+    write_file("packed", file[..48])
     expect unpack_against(winter) == refused(3, "{start}: it ends before its header does")
 
-    write_file("winter.camp", concat([file[..4], [u8(2)], file[5..]]))
+    write_file("packed", concat([file[..4], [u8(2)], file[5..]]))
     expect unpack_against(winter)
       == refused(3, "{start} or from a newer campbits: its format is 2, and not 1")
 
-    write_file("winter.camp", concat([file[..5], [u8(0xff)], file[6..]]))
+    write_file("packed", concat([file[..5], [u8(0xff)], file[6..]]))
     expect unpack_against(winter)
       == refused(3, "{start}: its season or its number of sites is impossible")
   })
 }
 
 test "a bad index is blamed, and not the packed file" with scenarios {
-  with_winter_packed(() => {
+  with_packed(winter, () => {
     expect unpack_against("site") == refused(1, "index: line 1: this site has no name")
     expect unpack_against("site A\nsite a")
       == refused(1, "index: line 2: this site is already listed on line 1")
@@ -347,12 +332,10 @@ test "packing and unpacking matches the model" (
   (text, expected) = model.calendar_and_report(start, season, opened)
   with_tool(() => {
     if model.never_open_line(season, sites) is some(line) {
-      write_file("unopened", model.calendar_and_report(start, season, sites).0)
-      expect run_command("pack unopened -o packed") == never_open("unopened", line)
+      expect pack_calendar(model.calendar_and_report(start, season, sites).0) == never_open(line)
     }
 
-    write_file("calendar", text)
-    expect run_command("pack calendar -o packed") == CommandResult {}
+    expect pack_calendar(text) == CommandResult {}
     expect run_command("unpack packed -s calendar") == CommandResult { stdout: expected }
   })
 }
@@ -365,11 +348,10 @@ test "switching a site off never changes another's nights" (
 ) with scenarios {
   (text, outcome) = model.calendar_with_sites_off(start, season, first, others)
   with_tool(() => {
-    write_file("calendar", text)
-    packing = run_command("pack calendar -o packed")
+    packing = pack_calendar(text)
     match outcome {
-      :left_behind(line) => expect packing == dates_left_behind("calendar", line)
-      :never_open(line) => expect packing == never_open("calendar", line)
+      :left_behind(line) => expect packing == dates_left_behind(line)
+      :never_open(line) => expect packing == never_open(line)
       :report(expected) => {
         expect packing == CommandResult {}
         expect run_command("unpack packed -s calendar") == CommandResult { stdout: expected }
@@ -394,20 +376,6 @@ const spring = """
     booked 2028-03-02 departs 2028-03-04
   """
 
-fn with_spring_packed(scene: fn()) {
-  with_tool(() => {
-    write_file("spring.txt", spring)
-    write_file("names.txt", "site Pine\nsite Cabin #2\nsite Alder\n")
-    write_file("sorted.txt", "site Alder\nsite Cabin #2\nsite Pine\n")
-    expect run_command("pack spring.txt --out spring.camp") == CommandResult {}
-    scene()
-  })
-}
-
-fn find_in_spring(arrive: Str, depart: Str, index: Str = "spring.txt") -> CommandResult {
-  run_command("find spring.camp --sites {index} --arrive {arrive} --depart {depart}")
-}
-
 test "the sites that fit a stay are listed, with the shortest range first" with scenarios {
   stdout = """
     stay 2028-02-21 departs 2028-02-23 (2 nights)
@@ -423,8 +391,8 @@ test "the sites that fit a stay are listed, with the shortest range first" with 
       free 2028-02-20 through 2028-02-25 (6 nights)
 
     """
-  with_spring_packed(() => {
-    expect find_in_spring("2028-02-21", "2028-02-23") == CommandResult { stdout }
+  with_packed(spring, () => {
+    expect find_against(spring, "2028-02-21", "2028-02-23") == CommandResult { stdout }
   })
 }
 
@@ -440,8 +408,8 @@ test "a stay that fits no single site gets a plan" with scenarios {
       stay 2028-02-26 departs 2028-02-28 (2 nights)
 
     """
-  with_spring_packed(() => {
-    expect find_in_spring("2028-02-23", "2028-02-28") == CommandResult { stdout }
+  with_packed(spring, () => {
+    expect find_against(spring, "2028-02-23", "2028-02-28") == CommandResult { stdout }
   })
 }
 
@@ -460,8 +428,9 @@ test "a plan may return to a site, and needs only the names from the index" with
       stay 2028-03-01 departs 2028-03-03 (2 nights)
 
     """
-  with_spring_packed(() => {
-    expect find_in_spring("2028-02-24", "2028-03-03", "names.txt") == CommandResult { stdout }
+  names = "site Pine\nsite Cabin #2\nsite Alder\n"
+  with_packed(spring, () => {
+    expect find_against(names, "2028-02-24", "2028-03-03") == CommandResult { stdout }
   })
 }
 
@@ -473,8 +442,9 @@ test "no room is an answer, which gives the nights that are full" with scenarios
       nothing free 2028-03-05 through 2028-03-07 (3 nights)
 
     """
-  with_spring_packed(() => {
-    expect find_in_spring("2028-03-02", "2028-03-08") == CommandResult { exit_code: 5, stdout }
+  with_packed(spring, () => {
+    expect find_against(spring, "2028-03-02", "2028-03-08")
+      == CommandResult { exit_code: 5, stdout }
   })
 }
 
@@ -487,8 +457,8 @@ test "a party may depart on the day after the season's last night" with scenario
       free 2028-03-09 through 2028-03-10 (2 nights)
 
     """
-  with_spring_packed(() => {
-    expect find_in_spring("2028-03-10", "2028-03-11") == CommandResult { stdout }
+  with_packed(spring, () => {
+    expect find_against(spring, "2028-03-10", "2028-03-11") == CommandResult { stdout }
   })
 }
 
@@ -502,43 +472,51 @@ test "find explains a missing option or a bad date, before it reads any file" wi
       expect run_command("find none {options}") == refused(2, message)
     }
 
-    expect find_in_spring("2027-02-29", "soon")
+    expect run_command("find none -s none --arrive 2027-02-29 --depart soon")
       == refused(2, "--arrive: there's no such date as 2027-02-29")
-    expect find_in_spring("2028-02-29", "2028-3-1")
+    expect run_command("find none -s none --arrive 2028-02-29 --depart 2028-3-1")
       == refused(2, "--depart: expected a date as YYYY-MM-DD, but found \"2028-3-1\"")
     for depart in ["2028-03-01", "2028-02-29"] {
-      expect find_in_spring("2028-03-01", depart)
+      expect run_command("find none -s none --arrive 2028-03-01 --depart {depart}")
         == refused(2, "--depart: the departure, {depart}, has to be after the arrival, 2028-03-01")
     }
   })
 }
 
-test "find refuses what unpack does, even for a stay that's outside the season" with scenarios {
-  with_spring_packed(() => {
+test "find refuses what unpack does, ahead of an unknown name or a stay outside the season"
+    with scenarios {
+  with_packed(spring, () => {
     write_file("cut.camp", cut_short)
     write_file("nameless.txt", "site")
     write_file("twice.txt", "site A\nsite a")
+    write_file("sorted.txt", "site Alder\nsite Cabin #2\nsite Pine\n")
     for (files, exit_code) in [
-      ("spring.camp -s nameless.txt", 1),
+      ("packed -s nameless.txt", 1),
       ("cut.camp -s twice.txt", 1),
       ("none.camp -s none.txt", 2),
-      ("spring.camp -s none.txt", 2),
-      ("cut.camp -s spring.txt", 3),
-      ("spring.camp -s sorted.txt", 4),
+      ("packed -s none.txt", 2),
+      ("cut.camp -s calendar", 3),
+      ("packed -s sorted.txt", 4),
     ] {
-      found = run_command("find {files} --arrive 2028-03-10 --depart 2028-03-12")
-      expect found == run_command("unpack {files}")
-      expect found.exit_code == exit_code and found.stdout == ""
+      expected = run_command("unpack {files}")
+      expect expected.exit_code == exit_code and expected.stdout == ""
+      for options in [
+        "--arrive 2028-03-10 --depart 2028-03-12",
+        "--arrive 2028-02-21 --depart 2028-02-23 --prefer Birch",
+        "--arrive 2028-02-21 --depart 2028-02-23 --prefer ''",
+      ] {
+        expect run_command("find {files} {options}") == expected
+      }
     }
   })
 }
 
 test "a stay with a night outside the season is refused" with scenarios {
-  with_spring_packed(() => {
+  with_packed(spring, () => {
     for (arrive, depart) in [("2028-03-10", "2028-03-12"), ("2028-02-19", "2028-02-21")] {
-      expect find_in_spring(arrive, depart) == refused(
+      expect find_against(spring, arrive, depart) == refused(
         2,
-        "spring.camp: the stay has a night outside this file's season, "
+        "packed: the stay has a night outside this file's season, "
           + "which is 2028-02-20 through 2028-03-10",
       )
     }
@@ -585,20 +563,6 @@ const holiday = """
     booked 2027-12-28 departs 2027-12-29
   """
 
-fn with_holiday_packed(scene: fn()) {
-  with_tool(() => {
-    write_file("holiday.txt", holiday)
-    expect run_command("pack holiday.txt --out holiday.camp") == CommandResult {}
-    scene()
-  })
-}
-
-fn prefer_on_holiday(name: Str, arrive: Str, depart: Str) -> CommandResult {
-  run_command(
-    "find holiday.camp --sites holiday.txt --arrive {arrive} --depart {depart} --prefer '{name}'"
-  )
-}
-
 test "the preferred site is listed first, as the index spells it" with scenarios {
   stdout = """
     stay 2027-12-27 departs 2027-12-28 (1 night)
@@ -614,9 +578,10 @@ test "the preferred site is listed first, as the index spells it" with scenarios
       free 2027-12-26 through 2027-12-29 (4 nights)
 
     """
-  with_holiday_packed(() => {
+  with_packed(holiday, () => {
     for name in ["Pine", " PINE "] {
-      expect prefer_on_holiday(name, "2027-12-27", "2027-12-28") == CommandResult { stdout }
+      expect find_against(holiday, "2027-12-27", "2027-12-28", prefer: name)
+        == CommandResult { stdout }
     }
   })
 }
@@ -633,8 +598,9 @@ test "a preferred site that doesn't fit leaves the list as it was" with scenario
       free 2027-12-29 through 2028-01-03 (6 nights)
 
     """
-  with_holiday_packed(() => {
-    expect prefer_on_holiday("Cabin #2", "2027-12-30", "2027-12-31") == CommandResult { stdout }
+  with_packed(holiday, () => {
+    expect find_against(holiday, "2027-12-30", "2027-12-31", prefer: "Cabin #2")
+      == CommandResult { stdout }
   })
 }
 
@@ -650,8 +616,9 @@ test "a plan starts on the preferred site, though another would last longer" wit
       stay 2027-12-30 departs 2028-01-02 (3 nights)
 
     """
-  with_holiday_packed(() => {
-    expect prefer_on_holiday("cabin  #2", "2027-12-28", "2028-01-02") == CommandResult { stdout }
+  with_packed(holiday, () => {
+    expect find_against(holiday, "2027-12-28", "2028-01-02", prefer: "cabin  #2")
+      == CommandResult { stdout }
   })
 }
 
@@ -667,8 +634,9 @@ test "a plan moves to the preferred site, but no sooner than it has to move" wit
       stay 2028-01-04 departs 2028-01-06 (2 nights)
 
     """
-  with_holiday_packed(() => {
-    expect prefer_on_holiday("Pine", "2027-12-31", "2028-01-06") == CommandResult { stdout }
+  with_packed(holiday, () => {
+    expect find_against(holiday, "2027-12-31", "2028-01-06", prefer: "Pine")
+      == CommandResult { stdout }
   })
 }
 
@@ -679,46 +647,26 @@ test "a preferred site leaves no room as it was" with scenarios {
       nothing free 2028-01-08 through 2028-01-09 (2 nights)
 
     """
-  with_holiday_packed(() => {
-    expect prefer_on_holiday("Pine", "2028-01-07", "2028-01-10")
+  with_packed(holiday, () => {
+    expect find_against(holiday, "2028-01-07", "2028-01-10", prefer: "Pine")
       == CommandResult { exit_code: 5, stdout }
   })
 }
 
 test "a name that no site has is refused, before a stay that's outside the season" with scenarios {
-  with_holiday_packed(() => {
+  with_packed(holiday, () => {
     for name in ["Cabin", "Pine 2", "birch  Grove", "-x", "", " "] {
       for (arrive, depart) in [("2027-12-27", "2027-12-28"), ("2028-01-10", "2028-01-12")] {
-        expect prefer_on_holiday(name, arrive, depart)
+        expect find_against(holiday, arrive, depart, prefer: name)
           == refused(2, "--prefer: no site is named \"{name}\"")
       }
     }
 
-    expect prefer_on_holiday("Pine", "2028-01-10", "2028-01-12") == refused(
+    expect find_against(holiday, "2028-01-10", "2028-01-12", prefer: "Pine") == refused(
       2,
-      "holiday.camp: the stay has a night outside this file's season, "
+      "packed: the stay has a night outside this file's season, "
         + "which is 2027-12-26 through 2028-01-10",
     )
-  })
-}
-
-test "what unpack refuses comes before a name that no site has" with scenarios {
-  with_holiday_packed(() => {
-    write_file("cut.camp", cut_short)
-    write_file("nameless.txt", "site")
-    write_file("sorted.txt", "site Alder\nsite Cabin #2\nsite Pine\n")
-    for (files, exit_code) in [
-      ("holiday.camp -s nameless.txt", 1),
-      ("holiday.camp -s none.txt", 2),
-      ("cut.camp -s holiday.txt", 3),
-      ("holiday.camp -s sorted.txt", 4),
-    ] {
-      for name in ["Birch", "''"] {
-        found = run_command("find {files} --arrive 2027-12-27 --depart 2027-12-28 --prefer {name}")
-        expect found == run_command("unpack {files}")
-        expect found.exit_code == exit_code and found.stdout == ""
-      }
-    }
   })
 }
 
@@ -751,21 +699,10 @@ const july = "season 2027-07-01 through 2027-07-10\n"
 const all_season = "  open 2027-07-01 through 2027-07-10\n"
 const booking = "  booked 2027-07-03 departs 2027-07-06\n"
 
-fn pack_summer(text: Str) -> CommandResult {
-  write_file("summer.txt", text)
-  run_command("pack summer.txt --out summer.camp")
-}
-
-// Asks for the booking's nights.
-fn find_in_summer(index: Str, options: Str = "") -> CommandResult {
-  write_file("index", index)
-  run_command("find summer.camp --sites index --arrive 2027-07-03 --depart 2027-07-06 {options}")
-}
-
 fn out_of_date(site: Str, date: Str) -> CommandResult {
   refused(
     6,
-    "summer.camp: this file is out of date: it has site {site} free on the night of {date}, "
+    "packed: this file is out of date: it has site {site} free on the night of {date}, "
       + "which is now booked or closed, so pack the calendar again",
   )
 }
@@ -773,11 +710,12 @@ fn out_of_date(site: Str, date: Str) -> CommandResult {
 test "a site that's been booked since the last pack isn't offered" with scenarios {
   packed = "{july}site A\n{all_season}"
   with_tool(() => {
-    expect pack_summer(packed) == CommandResult {}
-    expect find_in_summer(packed + booking) == out_of_date("A", "2027-07-03")
+    expect pack_calendar(packed) == CommandResult {}
+    expect find_against(packed + booking, "2027-07-03", "2027-07-06")
+      == out_of_date("A", "2027-07-03")
 
-    expect pack_summer(packed + booking) == CommandResult {}
-    expect find_in_summer(packed + booking).exit_code == 5
+    expect pack_calendar(packed + booking) == CommandResult {}
+    expect find_against(packed + booking, "2027-07-03", "2027-07-06").exit_code == 5
   })
 }
 
@@ -791,13 +729,7 @@ const summer_start = """
 const nest = "site Eagle’s Nest\n{all_season}"
 const meadow = "site Meadow\n  closed 2027-07-01 through 2027-07-10\n"
 const late_booking = "  booked 2027-07-08 departs 2027-07-12\n"
-
-fn with_summer_packed(scene: fn()) {
-  with_tool(() => {
-    expect pack_summer("{summer_start}{late_booking}{nest}{meadow}") == CommandResult {}
-    scene()
-  })
-}
+const summer = "{summer_start}{late_booking}{nest}{meadow}"
 
 test "unpack still reads a file that find refuses as out of date" with scenarios {
   stdout = """
@@ -813,10 +745,11 @@ test "unpack still reads a file that find refuses as out of date" with scenarios
       no free nights
 
     """
-  with_summer_packed(() => {
-    expect find_in_summer("{summer_start}{late_booking}{nest}{booking}{meadow}")
+  today = "{summer_start}{late_booking}{nest}{booking}{meadow}"
+  with_packed(summer, () => {
+    expect find_against(today, "2027-07-03", "2027-07-06")
       == out_of_date("Eagle’s Nest", "2027-07-03")
-    expect run_command("unpack summer.camp --sites index") == CommandResult { stdout }
+    expect unpack_against(today) == CommandResult { stdout }
   })
 }
 
@@ -829,11 +762,12 @@ test "out of date comes after what unpack refuses, and before the name or the st
     site Meadow
 
     """
-  with_summer_packed(() => {
-    expect find_in_summer("{index}site Pine").exit_code == 1
-    expect find_in_summer("{index}site Ridge").exit_code == 4
-    expect find_in_summer(index, "--prefer Birch") == out_of_date("Pine", "2027-07-07")
-    expect run_command("find summer.camp -s index --arrive 2027-07-10 --depart 2027-07-12")
+  with_packed(summer, () => {
+    expect find_against("{index}site Pine", "2027-07-03", "2027-07-06").exit_code == 1
+    expect find_against("{index}site Ridge", "2027-07-03", "2027-07-06").exit_code == 4
+    expect find_against(index, "2027-07-03", "2027-07-06", prefer: "Birch")
+      == out_of_date("Pine", "2027-07-07")
+    expect run_command("find packed -s index --arrive 2027-07-10 --depart 2027-07-12")
       == out_of_date("Pine", "2027-07-07")
   })
 }
@@ -841,8 +775,8 @@ test "out of date comes after what unpack refuses, and before the name or the st
 test "a closure below what looks like a switched-off site counts for the site above"
     with scenarios {
   with_tool(() => {
-    expect pack_summer("{july}site A\n{all_season}") == CommandResult {}
-    expect find_in_summer("site A\n# site flooded\nclosed 2027-07-04")
+    expect pack_calendar("{july}site A\n{all_season}") == CommandResult {}
+    expect find_against("site A\n# site flooded\nclosed 2027-07-04", "2027-07-03", "2027-07-06")
       == out_of_date("A", "2027-07-04")
   })
 }
@@ -855,7 +789,7 @@ test "find matches the model, whatever dates its index has" (start: model.Start,
   dates = "--arrive {model.date(start, 0)} --depart {model.date(start, 1)}"
   (exit_code, stdout) = grid.answer(0, 1)
   with_tool(() => {
-    expect pack_summer(grid.calendar()) == CommandResult {}
+    expect pack_calendar(grid.calendar()) == CommandResult {}
     for count in [1, 3, 20] {
       remarks = List.filled_by(count, _ => {
         span = model.Span { from: rng.below(length + 1), extra_nights: rng.below(4) }
@@ -864,7 +798,7 @@ test "find matches the model, whatever dates its index has" (start: model.Start,
       })
 
       write_file("index", grid.index(remarks))
-      found = run_command("find summer.camp -s index {dates}")
+      found = run_command("find packed -s index {dates}")
       if grid.first_stale_night(remarks) is some((site, date)) {
         expect found == out_of_date("{site}", date)
       } else {
@@ -883,18 +817,18 @@ test "a comment that's wrapped before the word site doesn't take a booking" with
       booked 2027-07-03 departs 2027-07-06
     """
   with_tool(() => {
-    expect pack_summer(wrapped) == never_open("summer.txt", 4)
-    expect read_file_bytes("summer.camp") is none
+    expect pack_calendar(wrapped) == never_open(4)
+    expect read_file_bytes("packed") is none
   })
 }
 
 test "no command takes a site that's listed twice, by its apostrophe" with scenarios {
   twice = "{july}site Eagle's Nest\n{all_season}{booking}{nest}"
   message = "line 5: this site is already listed on line 2"
-  with_summer_packed(() => {
-    expect pack_summer(twice) == refused(1, "summer.txt: {message}")
-    expect find_in_summer(twice) == refused(1, "index: {message}")
-    expect run_command("unpack summer.camp --sites index") == refused(1, "index: {message}")
+  with_packed(summer, () => {
+    expect pack_calendar(twice) == refused(1, "calendar: {message}")
+    expect find_against(twice, "2027-07-03", "2027-07-06") == refused(1, "index: {message}")
+    expect unpack_against(twice) == refused(1, "index: {message}")
   })
 }
 
@@ -911,27 +845,33 @@ test "--prefer takes any apostrophe, and a canceled booking goes unnoticed" with
       free 2027-07-03 through 2027-07-07 (5 nights)
 
     """
-  with_summer_packed(() => {
+  with_packed(summer, () => {
     for name in ["Eagle’s Nest", "eagle's nest", "Eagle‘s Nest"] {
-      expect find_in_summer(canceled, "--prefer \"{name}\"") == CommandResult { stdout }
+      expect find_against(canceled, "2027-07-03", "2027-07-06", prefer: name)
+        == CommandResult { stdout }
     }
   })
 }
 
 test "a changed apostrophe is another layout" with scenarios {
-  with_summer_packed(() => {
-    expect find_in_summer("site Pine\nsite Eagle's Nest\nsite Meadow").exit_code == 4
+  with_packed(summer, () => {
+    expect find_against(
+      "site Pine\nsite Eagle's Nest\nsite Meadow",
+      "2027-07-03",
+      "2027-07-06",
+    ).exit_code == 4
   })
 }
 
 test "an option that's given twice is refused, before any file is read or written" with scenarios {
-  find = "find none -s none --arrive 2027-07-03 --depart 2027-07-06"
-  with_summer_packed(() => {
-    expect find_in_summer("{summer_start}{nest}{meadow}", "--prefer Meadow --prefer Pine")
+  dates = "--arrive 2027-07-03 --depart 2027-07-06"
+  find = "find none -s none {dates}"
+  with_packed(summer, () => {
+    expect run_command("find packed --sites calendar {dates} --prefer Meadow --prefer Pine")
       == refused(2, "--prefer was given twice (see --help)")
     for (command, option) in [
-      ("pack summer.txt --out a --out b", "--out"),
-      ("pack summer.txt -oa --out=a", "--out"),
+      ("pack calendar --out a --out b", "--out"),
+      ("pack calendar -oa --out=a", "--out"),
       ("pack none --out a -o b", "--out"),
       ("unpack none -s none -s none", "--sites"),
       ("{find} --sites none", "--sites"),
@@ -975,8 +915,8 @@ test "spacing, line ends and how an accent was typed don't change the layout" wi
 
     """
   with_packed(thaw, () => {
-    write_file("index", "site Birch\n  site   Cedar\nsite Cre\u{302}te\t1\n")
-    expect run_command("unpack packed --sites index") == CommandResult { stdout }
+    expect unpack_against("site Birch\n  site   Cedar\nsite Cre\u{302}te\t1\n")
+      == CommandResult { stdout }
   })
 }
 
@@ -1011,26 +951,21 @@ test "a closure that runs past the season makes a file out of date, outside the 
     site Cr\u{ea}te 1
     """
   with_packed(thaw, () => {
-    expect find_against(flooded, "2100-02-26", "2100-02-27") == refused(
-      6,
-      "packed: this file is out of date: it has site Cedar free on the night of 2100-03-01, "
-        + "which is now booked or closed, so pack the calendar again",
-    )
+    expect find_against(flooded, "2100-02-26", "2100-02-27") == out_of_date("Cedar", "2100-03-01")
   })
 }
 
 test "a change of case is another layout, but damage is reported first" with scenarios {
   upper = "site BIRCH\nsite Cedar\nsite Cr\u{ea}te 1\n"
   with_packed(thaw, () => {
-    write_file("index", upper)
-    expect run_command("unpack packed --sites index") == refused(
+    expect unpack_against(upper) == refused(
       4,
       "packed: this file was made for a different site layout: "
         + "sites have been reordered, renamed or replaced",
     )
 
     write_file("packed", cut_short)
-    expect run_command("unpack packed --sites index")
+    expect unpack_against(upper)
       == refused(3, "packed: this file is damaged: it ends before its header does")
   })
 }
