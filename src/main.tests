@@ -523,29 +523,27 @@ test "a stay with a night outside the season is refused" with scenarios {
   })
 }
 
-// Generated calendars would seldom call for a plan or have ties, so each night is drawn by itself.
-fn random_grid(start: model.Start, edit rng: random.Rng) -> model.Grid {
+// Runs a test's commands once a random grid has been packed. Generated calendars would seldom call
+// for a plan or have ties, so each night is drawn by itself.
+fn with_packed_grid(start: model.Start, seed: u32, scene: fn(model.Grid, edit random.Rng)) {
+  var rng = random.new(seed)
   length = 1 + rng.below(30)
   percent_free = 20 + rng.below(70)
   rows = List.filled_by(
     1 + rng.below(8),
     _ => List.filled_by(length, _ => rng.below(100) < percent_free),
   )
-  model.Grid { start, rows }
+  grid = model.Grid { start, rows }
+  with_packed(grid.calendar(), () => scene(grid, edit rng))
 }
 
 test "find matches the model" (start: model.Start, seed: u32) with scenarios {
-  var rng = random.new(seed)
-  grid = random_grid(start, edit rng)
-  length = grid.rows[0].size
-  with_tool(() => {
-    write_file("calendar", grid.calendar())
-    expect run_command("pack calendar -o packed") == CommandResult {}
-    for arrival in 0..length by 3 {
-      departure = arrival + 1 + rng.below(length - arrival)
-      dates = "--arrive {model.date(start, arrival)} --depart {model.date(start, departure)}"
+  with_packed_grid(start, seed, (grid, edit rng) => {
+    for arrival in 0..grid.length() by 3 {
+      departure = arrival + 1 + rng.below(grid.length() - arrival)
       (exit_code, stdout) = grid.answer(arrival, departure)
-      expect run_command("find packed -s calendar {dates}") == CommandResult { exit_code, stdout }
+      expect find_against(grid.calendar(), grid.date(arrival), grid.date(departure))
+        == CommandResult { exit_code, stdout }
     }
   })
 }
@@ -678,18 +676,12 @@ test "the help shows --prefer" with scenarios {
 
 test "find matches the model, whichever site is preferred" (start: model.Start, seed: u32)
     with scenarios {
-  var rng = random.new(seed)
-  grid = random_grid(start, edit rng)
-  length = grid.rows[0].size
-  with_tool(() => {
-    write_file("calendar", grid.calendar())
-    expect run_command("pack calendar -o packed") == CommandResult {}
+  with_packed_grid(start, seed, (grid, edit rng) => {
     for site in 0..grid.rows.size {
-      arrival = rng.below(length.ceil_div(2))
-      departure = length - rng.below(length - arrival)
-      dates = "--arrive {model.date(start, arrival)} --depart {model.date(start, departure)}"
+      arrival = rng.below(grid.length().ceil_div(2))
+      departure = grid.length() - rng.below(grid.length() - arrival)
       (exit_code, stdout) = grid.answer(arrival, departure, site)
-      expect run_command("find packed -s calendar {dates} --prefer {site}")
+      expect find_against(grid.calendar(), grid.date(arrival), grid.date(departure), "{site}")
         == CommandResult { exit_code, stdout }
     }
   })
@@ -783,22 +775,16 @@ test "a closure below what looks like a switched-off site counts for the site ab
 
 test "find matches the model, whatever dates its index has" (start: model.Start, seed: u32)
     with scenarios {
-  var rng = random.new(seed)
-  grid = random_grid(start, edit rng)
-  length = grid.rows[0].size
-  dates = "--arrive {model.date(start, 0)} --depart {model.date(start, 1)}"
-  (exit_code, stdout) = grid.answer(0, 1)
-  with_tool(() => {
-    expect pack_calendar(grid.calendar()) == CommandResult {}
+  with_packed_grid(start, seed, (grid, edit rng) => {
+    (exit_code, stdout) = grid.answer(0, 1)
     for count in [1, 3, 20] {
       remarks = List.filled_by(count, _ => {
-        span = model.Span { from: rng.below(length + 1), extra_nights: rng.below(4) }
+        span = model.Span { from: rng.below(grid.length() + 1), extra_nights: rng.below(4) }
         kind = model.Kind.all[rng.below(3)]
         model.Remark { site: rng.below(grid.rows.size + 1) - 1, dates: model.Dates { kind, span } }
       })
 
-      write_file("index", grid.index(remarks))
-      found = run_command("find packed -s index {dates}")
+      found = find_against(grid.index(remarks), grid.date(0), grid.date(1))
       if grid.first_stale_night(remarks) is some((site, date)) {
         expect found == out_of_date("{site}", date)
       } else {

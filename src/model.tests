@@ -178,12 +178,16 @@ pub fn calendar_with_sites_off(
 // For each site, whether it's free on each night of a season that begins at the start.
 pub data Grid { start: Start, rows: List<List<Bool>> }
 
+pub fn Grid.length(self) -> Int { @rows[0].size }
+
+pub fn Grid.date(self, night: Int) -> Text { date(@start, night) }
+
 pub fn Grid.calendar(self) -> Text {
-  var text = "season {nights_text(@start, 0, @rows[0].size)}\n"
+  var text = "season {nights_text(@start, 0, @length())}\n"
   for site, row in @rows {
     text.add("site {site}\n")
     for night, is_free in row {
-      if is_free { text.add("open {date(@start, night)}\n") }
+      if is_free { text.add("open {@date(night)}\n") }
     }
   }
 
@@ -195,7 +199,7 @@ pub data Remark { site: Int, dates: Dates }
 
 // Returns an index of the grid's sites with these lines in it, and a season of its own.
 pub fn Grid.index(self, remarks: [Remark]) -> Text {
-  var text = "season {date(@start, 0)}\n"
+  var text = "season {@date(0)}\n"
   for site in -1..@rows.size {
     if site >= 0 { text.add("site {site}\n") }
     for remark in remarks {
@@ -212,7 +216,7 @@ pub fn Grid.first_stale_night(self, remarks: [Remark]) -> (Int, Text)? {
     taken = remarks.filter(remark => remark.site == site and remark.dates.kind != :open)
     for night, is_free in row {
       if is_free and taken.any(remark => remark.dates.span.has(night)) {
-        return (site, date(@start, night))
+        return (site, @date(night))
       }
     }
   }
