@@ -4,31 +4,14 @@ import server/scenarios {
   CommandResult, check_all_or_nothing, check_concurrent, main_host, read_file, read_file_bytes,
   run_command, write_file,
 }
+import ./end_to_end/samples {
+  all_season, booking, cut_short, july, late_booking, meadow, nest, one_night, pine, spring, summer,
+  thaw, winter,
+}
 import ./model
 
-const winter = """
-  # Pine Hollow
-  season 2027-12-20 through 2028-03-05
-
-  site Lakeside 1
-    open 2027-12-20 through 2028-03-05
-    booked 2027-12-30 departs 2028-01-02  # Okafor
-    booked 2028-01-02 departs 2028-01-05  # Lindqvist
-    closed 2028-02-27 through 2028-02-28
-
-  site Cabin #2
-    open 2028-02-28 through 2028-03-02
-    booked 2028-02-29 departs 2028-03-02
-
-  site Meadow
-  """
-
-const one_night = "season 2027-07-04\nsite A\nopen 2027-07-04"
-
-// A damaged packed file, which a pack may replace.
-const cut_short = "CAMP\u{1}cut short"
-
-fn with_tool(scene: fn()) {
+// Runs a test's commands on a machine that has winter.txt and short.txt.
+pub fn with_tool(scene: fn()) {
   scenarios.run(
     main,
     autostart: false,
@@ -37,131 +20,49 @@ fn with_tool(scene: fn()) {
   )
 }
 
-fn refused(exit_code: u8, message: Str) -> CommandResult {
-  CommandResult { exit_code, stderr: "campbits: {message}\n" }
-}
-
-fn not_replaced(name: Str) -> CommandResult {
-  refused(2, "{name}: this isn't a packed file, so delete it first if it's really to be replaced")
-}
-
-test "a packed file takes one bit per site per night, and 53 bytes more" with scenarios {
+// Runs a test's commands once that calendar has been packed.
+pub fn with_packed(text: Str, scene: fn()) {
   with_tool(() => {
-    expect run_command("pack winter.txt --out packed") == CommandResult {}
-    expect read_file_bytes("packed")?.size == 53 + (3 * 77).ceil_div(8)
+    expect pack_calendar(text) == CommandResult {}
+    scene()
   })
 }
 
-test "a bad calendar is explained, and the earlier file is kept" with scenarios {
-  with_tool(() => {
-    write_file("out", cut_short)
-    write_file("bad.txt", "{one_night}\nclosed 2027-02-29")
-    expect run_command("pack bad.txt -o out")
-      == refused(1, "bad.txt: line 4: there's no such date as 2027-02-29")
-    write_file("bad.txt", "{one_night}\nsite A")
-    expect run_command("pack bad.txt -o out")
-      == refused(1, "bad.txt: line 4: this site is already listed on line 2")
-    expect read_file("out") == cut_short
-  })
-}
-
-test "a booking that has been joined on to its site's line is refused" with scenarios {
-  joined = """
-    season 2027-07-01 through 2027-07-10
-    site B booked 2027-07-03 departs 2027-07-06
-      open 2027-07-01 through 2027-07-10
-    """
-  with_tool(() => {
-    expect pack_calendar(joined) == refused(
-      1,
-      "calendar: line 2: this site's name has a date in it, but dates belong on a line of their own",
-    )
-    expect read_file_bytes("packed") is none
-  })
-}
-
-fn dates_left_behind(line: Int) -> CommandResult {
-  refused(
-    1,
-    "calendar: line {line}: this comment looks like a site that's switched off, "
-      + "but dates follow it: put # before those dates too, or reword the comment",
+// Runs a test's commands once a random grid has been packed. Generated calendars would seldom call
+// for a plan or have ties, so each night is drawn by itself.
+pub fn with_packed_grid(start: model.Start, seed: u32, scene: fn(model.Grid, edit random.Rng)) {
+  var rng = random.new(seed)
+  length = 1 + rng.below(30)
+  percent_free = 20 + rng.below(70)
+  rows = List.filled_by(
+    1 + rng.below(8),
+    _ => List.filled_by(length, _ => rng.below(100) < percent_free),
   )
+  grid = model.Grid { start, rows }
+  with_packed(grid.calendar(), () => scene(grid, edit rng))
 }
 
-fn never_open(line: Int) -> CommandResult {
-  refused(1, "calendar: line {line}: this site is booked but never open")
+// Saves the text as the file "calendar", and packs that into the file "packed".
+pub fn pack_calendar(text: Str) -> CommandResult {
+  write_file("calendar", text)
+  run_command("pack calendar --out packed")
 }
 
-test "the dates of a site that's switched off don't go to the site above" with scenarios {
-  start = "season 2027-07-01 through 2027-07-10\nsite A\n  open 2027-07-01 through 2027-07-03\n"
-  open = "  open 2027-07-01 through 2027-07-10\n"
-  booked = "  booked 2027-07-03 departs 2027-07-06\n"
-  with_tool(() => {
-    for rest in ["# site B\n{open}", "  ##site B\n# {open}\n{booked}site C\n"] {
-      expect pack_calendar(start + rest) == dates_left_behind(4)
-      expect read_file_bytes("packed") is none
-    }
-  })
+// Saves the text as the file "index", and unpacks "packed" against it.
+pub fn unpack_against(text: Str) -> CommandResult {
+  write_file("index", text)
+  run_command("unpack packed --sites index")
 }
 
-test "a pack never replaces its own calendar" with scenarios {
-  with_tool(() => {
-    expect run_command("pack winter.txt -o ./winter.txt")
-      == refused(2, "./winter.txt: the packed file would replace the calendar")
-    expect read_file("winter.txt") == winter
-  })
+// Saves the text as the file "index", and looks for room in "packed" against it.
+pub fn find_against(text: Str, arrive: Str, depart: Str, prefer: Str? = none) -> CommandResult {
+  write_file("index", text)
+  option = if prefer is some(name) { "--prefer \"{name}\"" } else { "" }
+  run_command("find packed --sites index --arrive {arrive} --depart {depart} {option}")
 }
 
-test "a pack never replaces another calendar, or a site index" with scenarios {
-  with_tool(() => {
-    for other in [winter, one_night, "site A\nsite B"] {
-      write_file("other", other)
-      expect run_command("pack winter.txt -o other") == not_replaced("other")
-      expect read_file("other") == other
-    }
-  })
-}
-
-test "a pack never replaces notes, or a calendar that it can't read" with scenarios {
-  mistyped = """
-    season 2027-12-20 through 2028-03-05
-    site A
-      open 2027-12-20 thru 2028-03-05
-      booked 2027-12-24 departs 2027-12-27
-    """
-  latin_1 = concat(["season 2027-12-20\nsite Cr", [u8(0xe8)], "te\n"])
-  with_tool(() => {
-    for other in [mistyped.bytes, "CAMPGROUND NOTES\nRing the plumber.\n".bytes, latin_1[..]] {
-      write_file("other", other)
-      expect run_command("pack short.txt --out other") == not_replaced("other")
-      expect read_file_bytes("other") == other
-    }
-  })
-}
-
-test "a pack replaces an earlier packed file, even one that's empty or damaged" with scenarios {
-  with_packed(winter, () => {
-    file = read_file_bytes("packed") else panic("it wasn't packed")
-    for earlier in [file[..], file[..0], file[..5], file[..60], cut_short.bytes] {
-      write_file("out", earlier)
-      expect run_command("pack short.txt -o out") == CommandResult {}
-      expect run_command("unpack out -s short.txt").exit_code == 0
-    }
-  })
-}
-
-test "a pack spares a packed file whose first five bytes are damaged or cut short" with scenarios {
-  with_packed(winter, () => {
-    file = read_file_bytes("packed") else panic("it wasn't packed")
-    at = each(0..5)
-    var changed = copy file
-    changed[at] += 1
-    for earlier in [changed[..], file[at + 1..], file[..max(at, 1)]] {
-      write_file("out", earlier)
-      expect run_command("pack short.txt -o out") == not_replaced("out")
-      expect read_file_bytes("out") == earlier
-    }
-  })
+pub fn refused(exit_code: u8, message: Str) -> CommandResult {
+  CommandResult { exit_code, stderr: "campbits: {message}\n" }
 }
 
 test "a missing file or option is reported" with scenarios {
@@ -169,33 +70,6 @@ test "a missing file or option is reported" with scenarios {
     expect run_command("pack none.txt -o out") == refused(2, "none.txt: no such file or folder")
     expect run_command("pack winter.txt").exit_code == 2
   })
-}
-
-test "a full disk or a forbidden output is reported, and the earlier file is kept" with scenarios {
-  with_tool(() => {
-    write_file("out", cut_short)
-    main_host().edit_disk(disk => { disk.denied = ["out"] })
-    expect run_command("pack winter.txt -o out") == refused(2, "out: access is denied")
-
-    main_host().edit_disk(disk => {
-      disk.denied = []
-      disk.free_bytes = 0
-    })
-
-    expect run_command("pack winter.txt -o out") == refused(2, "out: the disk is full")
-    expect read_file("out") == cut_short
-  })
-}
-
-test "whatever fails, the packed file is the old one or the new one" with scenarios {
-  with_tool(() => {
-    expect run_command("pack short.txt -o out") == CommandResult {}
-    check_all_or_nothing("pack winter.txt -o out")
-  })
-}
-
-test "two packs to one file act as if one ran after the other" with scenarios {
-  with_tool(() => check_concurrent("pack winter.txt -o out", "pack short.txt -o out"))
 }
 
 const winter_report = """
@@ -215,12 +89,6 @@ const winter_report = """
 
   """
 
-// Saves the text as the file "index", and unpacks "packed" against it.
-fn unpack_against(text: Str) -> CommandResult {
-  write_file("index", text)
-  run_command("unpack packed --sites index")
-}
-
 test "free nights come back across the turn of the year and a leap day" with scenarios {
   with_packed(winter, () => {
     expect unpack_against(winter) == CommandResult { stdout: winter_report }
@@ -231,40 +99,6 @@ test "only the sites and their order have to stay the same" with scenarios {
   with_packed(winter, () => {
     for index in ["site Lakeside 1\nsite Cabin #2\nsite Meadow", "{winter}\nopen 2028-01-01"] {
       expect unpack_against(index) == CommandResult { stdout: winter_report }
-    }
-  })
-}
-
-test "what only looks like a slip is packed, and an index may have the slip itself" with scenarios {
-  lookalikes = """
-    season 2027-07-01 through 2027-07-10
-    site Lot 2027-07
-      open 2027-07-01 through 2027-07-10 # site by the lake
-      # Site flooded
-      closed 2027-07-04 through 2027-07-05
-    # site B
-    #   open 2027-07-01 through 2027-07-10
-    site Open Meadow
-      open 2027-07-01 through 2027-07-03
-      booked 2027-07-01 departs 2027-07-03
-    """
-  expected = """
-    season 2027-07-01 through 2027-07-10
-
-    site Lot 2027-07
-      free 2027-07-01 through 2027-07-03 (3 nights)
-      free 2027-07-06 through 2027-07-10 (5 nights)
-
-    site Open Meadow
-      free 2027-07-03 (1 night)
-
-    """
-  today = "site Lot 2027-07\n  # site flooded\n  closed 2027-07-04\nsite Open Meadow\n"
-  with_tool(() => {
-    write_file("packed", cut_short)
-    expect pack_calendar(lookalikes) == CommandResult {}
-    for index in [lookalikes, today] {
-      expect unpack_against(index) == CommandResult { stdout: expected }
     }
   })
 }
@@ -322,59 +156,6 @@ test "a bad index is blamed, and not the packed file" with scenarios {
       == refused(1, "index: line 2: this site is already listed on line 1")
   })
 }
-
-test "packing and unpacking matches the model" (
-  start: model.Start,
-  season: model.Span,
-  sites: model.Sites,
-) with scenarios {
-  opened = sites.map(drawn => model.opened(drawn, season))
-  (text, expected) = model.calendar_and_report(start, season, opened)
-  with_tool(() => {
-    if model.never_open_line(season, sites) is some(line) {
-      expect pack_calendar(model.calendar_and_report(start, season, sites).0) == never_open(line)
-    }
-
-    expect pack_calendar(text) == CommandResult {}
-    expect run_command("unpack packed -s calendar") == CommandResult { stdout: expected }
-  })
-}
-
-test "switching a site off never changes another's nights" (
-  start: model.Start,
-  season: model.Span,
-  first: List<model.Dates>,
-  others: model.Listings,
-) with scenarios {
-  (text, outcome) = model.calendar_with_sites_off(start, season, first, others)
-  with_tool(() => {
-    packing = pack_calendar(text)
-    match outcome {
-      :left_behind(line) => expect packing == dates_left_behind(line)
-      :never_open(line) => expect packing == never_open(line)
-      :report(expected) => {
-        expect packing == CommandResult {}
-        expect run_command("unpack packed -s calendar") == CommandResult { stdout: expected }
-      }
-    }
-  })
-}
-
-const spring = """
-  season 2028-02-20 through 2028-03-10
-  site Pine
-    open 2028-02-20 through 2028-03-20
-    booked 2028-02-26 departs 2028-03-01
-    closed 2028-03-03 through 2028-03-08
-  site Cabin #2
-    open 2028-02-21 through 2028-02-29
-    booked 2028-02-24 departs 2028-02-25
-  site Alder
-    open 2028-02-20 through 2028-03-04
-    booked 2028-02-23 departs 2028-02-26
-    booked 2028-02-28 departs 2028-03-01
-    booked 2028-03-02 departs 2028-03-04
-  """
 
 test "the sites that fit a stay are listed, with the shortest range first" with scenarios {
   stdout = """
@@ -521,20 +302,6 @@ test "a stay with a night outside the season is refused" with scenarios {
       )
     }
   })
-}
-
-// Runs a test's commands once a random grid has been packed. Generated calendars would seldom call
-// for a plan or have ties, so each night is drawn by itself.
-fn with_packed_grid(start: model.Start, seed: u32, scene: fn(model.Grid, edit random.Rng)) {
-  var rng = random.new(seed)
-  length = 1 + rng.below(30)
-  percent_free = 20 + rng.below(70)
-  rows = List.filled_by(
-    1 + rng.below(8),
-    _ => List.filled_by(length, _ => rng.below(100) < percent_free),
-  )
-  grid = model.Grid { start, rows }
-  with_packed(grid.calendar(), () => scene(grid, edit rng))
 }
 
 test "find matches the model" (start: model.Start, seed: u32) with scenarios {
@@ -687,10 +454,6 @@ test "find matches the model, whichever site is preferred" (start: model.Start, 
   })
 }
 
-const july = "season 2027-07-01 through 2027-07-10\n"
-const all_season = "  open 2027-07-01 through 2027-07-10\n"
-const booking = "  booked 2027-07-03 departs 2027-07-06\n"
-
 fn out_of_date(site: Str, date: Str) -> CommandResult {
   refused(
     6,
@@ -711,18 +474,6 @@ test "a site that's been booked since the last pack isn't offered" with scenario
   })
 }
 
-const summer_start = """
-  season 2027-07-01 through 2027-07-10
-  site Pine
-    open 2027-07-01 through 2027-07-10
-    booked 2027-07-01 departs 2027-07-03
-
-  """
-const nest = "site Eagle’s Nest\n{all_season}"
-const meadow = "site Meadow\n  closed 2027-07-01 through 2027-07-10\n"
-const late_booking = "  booked 2027-07-08 departs 2027-07-12\n"
-const summer = "{summer_start}{late_booking}{nest}{meadow}"
-
 test "unpack still reads a file that find refuses as out of date" with scenarios {
   stdout = """
     season 2027-07-01 through 2027-07-10
@@ -737,7 +488,7 @@ test "unpack still reads a file that find refuses as out of date" with scenarios
       no free nights
 
     """
-  today = "{summer_start}{late_booking}{nest}{booking}{meadow}"
+  today = "{july}{pine}{late_booking}{nest}{booking}{meadow}"
   with_packed(summer, () => {
     expect find_against(today, "2027-07-03", "2027-07-06")
       == out_of_date("Eagle’s Nest", "2027-07-03")
@@ -794,32 +545,8 @@ test "find matches the model, whatever dates its index has" (start: model.Start,
   })
 }
 
-test "a comment that's wrapped before the word site doesn't take a booking" with scenarios {
-  wrapped = """
-    season 2027-07-01 through 2027-07-10
-    site A
-      open 2027-07-01 through 2027-07-10 # keep this
-    site near the lake
-      booked 2027-07-03 departs 2027-07-06
-    """
-  with_tool(() => {
-    expect pack_calendar(wrapped) == never_open(4)
-    expect read_file_bytes("packed") is none
-  })
-}
-
-test "no command takes a site that's listed twice, by its apostrophe" with scenarios {
-  twice = "{july}site Eagle's Nest\n{all_season}{booking}{nest}"
-  message = "line 5: this site is already listed on line 2"
-  with_packed(summer, () => {
-    expect pack_calendar(twice) == refused(1, "calendar: {message}")
-    expect find_against(twice, "2027-07-03", "2027-07-06") == refused(1, "index: {message}")
-    expect unpack_against(twice) == refused(1, "index: {message}")
-  })
-}
-
 test "--prefer takes any apostrophe, and a canceled booking goes unnoticed" with scenarios {
-  canceled = "{summer_start}{nest}  booked 2027-07-11 departs 2027-07-14\n{meadow}"
+  canceled = "{july}{pine}{nest}  booked 2027-07-11 departs 2027-07-14\n{meadow}"
   stdout = """
     stay 2027-07-03 departs 2027-07-06 (3 nights)
     fits 2 sites
@@ -871,18 +598,6 @@ test "an option that's given twice is refused, before any file is read or writte
     expect read_file_bytes("a") is none and read_file_bytes("b") is none
   })
 }
-
-// It has a byte order mark, CR LF and its season last, and 2100 isn't a leap year.
-const thaw = "\u{feff}site Birch\r\n"
-  + "  booked 2100-02-28 departs 2100-03-02\r\n"
-  + "  closed 2100-03-01 through 2100-03-02\r\n"
-  + "  open 2100-02-26 through 2100-03-03\r\n"
-  + "site Cedar\r\n"
-  + "  open 2100-02-28 through 2100-03-02\r\n"
-  + "site Cr\u{ea}te 1\r\n"
-  + "  open 2100-02-20 through 2100-02-26\r\n"
-  + "  open 2100-03-03 through 2100-03-10\r\n"
-  + "season 2100-02-26 through 2100-03-03\r\n"
 
 test "spacing, line ends and how an accent was typed don't change the layout" with scenarios {
   stdout = """
@@ -962,33 +677,4 @@ test "a bad date is reported ahead of a damaged file" with scenarios {
     expect find_against(thaw, "2100-02-29", "2100-03-02")
       == refused(2, "--arrive: there's no such date as 2100-02-29")
   })
-}
-
-test "a double booking is refused, with the first night that the stays share" with scenarios {
-  twice = "{july}site A\n{all_season}  booked 2027-07-05 departs 2027-07-08\n{booking}"
-  with_tool(() => {
-    expect pack_calendar(twice)
-      == refused(1, "calendar: site A is booked twice on the night of 2027-07-05")
-  })
-}
-
-// Saves the text as the file "calendar", and packs that into the file "packed".
-fn pack_calendar(text: Str) -> CommandResult {
-  write_file("calendar", text)
-  run_command("pack calendar --out packed")
-}
-
-// Runs a test's commands once that calendar has been packed.
-fn with_packed(text: Str, scene: fn()) {
-  with_tool(() => {
-    expect pack_calendar(text) == CommandResult {}
-    scene()
-  })
-}
-
-// Saves the text as the file "index", and looks for room in "packed" against it.
-fn find_against(text: Str, arrive: Str, depart: Str, prefer: Str? = none) -> CommandResult {
-  write_file("index", text)
-  option = if prefer is some(name) { "--prefer \"{name}\"" } else { "" }
-  run_command("find packed --sites index --arrive {arrive} --depart {depart} {option}")
 }
