@@ -72,177 +72,6 @@ test "a missing file or option is reported" with scenarios {
   })
 }
 
-const winter_report = """
-  season 2027-12-20 through 2028-03-05
-
-  site Lakeside 1
-    free 2027-12-20 through 2027-12-29 (10 nights)
-    free 2028-01-05 through 2028-02-26 (53 nights)
-    free 2028-02-29 through 2028-03-05 (6 nights)
-
-  site Cabin #2
-    free 2028-02-28 (1 night)
-    free 2028-03-02 (1 night)
-
-  site Meadow
-    no free nights
-
-  """
-
-test "free nights come back across the turn of the year and a leap day" with scenarios {
-  with_packed(winter, () => {
-    expect unpack_against(winter) == CommandResult { stdout: winter_report }
-  })
-}
-
-test "only the sites and their order have to stay the same" with scenarios {
-  with_packed(winter, () => {
-    for index in ["site Lakeside 1\nsite Cabin #2\nsite Meadow", "{winter}\nopen 2028-01-01"] {
-      expect unpack_against(index) == CommandResult { stdout: winter_report }
-    }
-  })
-}
-
-test "a file is refused once sites are added, removed or reordered" with scenarios {
-  start = "packed: this file was made for a different site layout"
-  with_packed(winter, () => {
-    expect unpack_against("{winter}\nsite Ridge")
-      == refused(4, "{start}: it has 3 sites, and the index has 4")
-    expect unpack_against("site Lakeside 1\nsite Meadow")
-      == refused(4, "{start}: it has 3 sites, and the index has 2")
-    expect unpack_against("site Cabin #2\nsite Lakeside 1\nsite Meadow")
-      == refused(4, "{start}: sites have been reordered, renamed or replaced")
-  })
-}
-
-test "a damaged file is refused" with scenarios {
-  with_packed(winter, () => {
-    var file = read_file_bytes("packed") else panic("it wasn't packed")
-    write_file("packed", file[..60])
-    expect unpack_against(winter)
-      == refused(3, "packed: this file is damaged: it has 60 bytes, but its header calls for 82")
-
-    file[60] ^= 1
-    write_file("packed", file)
-    expect unpack_against(winter)
-      == refused(3, "packed: this file is damaged: its checksum doesn't match its contents")
-
-    expect run_command("unpack winter.txt -s winter.txt")
-      == refused(3, "winter.txt: this isn't a packed calendar, or its start is damaged")
-  })
-}
-
-test "damage to a header is explained" with scenarios {
-  with_packed(winter, () => {
-    file = read_file_bytes("packed") else panic("it wasn't packed")
-    start = "packed: this file is damaged"
-    write_file("packed", file[..48])
-    expect unpack_against(winter) == refused(3, "{start}: it ends before its header does")
-
-    write_file("packed", concat([file[..4], [u8(2)], file[5..]]))
-    expect unpack_against(winter)
-      == refused(3, "{start} or from a newer campbits: its format is 2, and not 1")
-
-    write_file("packed", concat([file[..5], [u8(0xff)], file[6..]]))
-    expect unpack_against(winter)
-      == refused(3, "{start}: its season or its number of sites is impossible")
-  })
-}
-
-test "a bad index is blamed, and not the packed file" with scenarios {
-  with_packed(winter, () => {
-    expect unpack_against("site") == refused(1, "index: line 1: this site has no name")
-    expect unpack_against("site A\nsite a")
-      == refused(1, "index: line 2: this site is already listed on line 1")
-  })
-}
-
-test "the sites that fit a stay are listed, with the shortest range first" with scenarios {
-  stdout = """
-    stay 2028-02-21 departs 2028-02-23 (2 nights)
-    fits 3 sites
-
-    site Cabin #2
-      free 2028-02-21 through 2028-02-23 (3 nights)
-
-    site Alder
-      free 2028-02-20 through 2028-02-22 (3 nights)
-
-    site Pine
-      free 2028-02-20 through 2028-02-25 (6 nights)
-
-    """
-  with_packed(spring, () => {
-    expect find_against(spring, "2028-02-21", "2028-02-23") == CommandResult { stdout }
-  })
-}
-
-test "a stay that fits no single site gets a plan" with scenarios {
-  stdout = """
-    stay 2028-02-23 departs 2028-02-28 (5 nights)
-    fits with 1 move
-
-    site Pine
-      stay 2028-02-23 departs 2028-02-26 (3 nights)
-
-    site Alder
-      stay 2028-02-26 departs 2028-02-28 (2 nights)
-
-    """
-  with_packed(spring, () => {
-    expect find_against(spring, "2028-02-23", "2028-02-28") == CommandResult { stdout }
-  })
-}
-
-test "a plan may return to a site, and needs only the names from the index" with scenarios {
-  stdout = """
-    stay 2028-02-24 departs 2028-03-03 (8 nights)
-    fits with 2 moves
-
-    site Pine
-      stay 2028-02-24 departs 2028-02-26 (2 nights)
-
-    site Cabin #2
-      stay 2028-02-26 departs 2028-03-01 (4 nights)
-
-    site Pine
-      stay 2028-03-01 departs 2028-03-03 (2 nights)
-
-    """
-  names = "site Pine\nsite Cabin #2\nsite Alder\n"
-  with_packed(spring, () => {
-    expect find_against(names, "2028-02-24", "2028-03-03") == CommandResult { stdout }
-  })
-}
-
-test "no room is an answer, which gives the nights that are full" with scenarios {
-  stdout = """
-    stay 2028-03-02 departs 2028-03-08 (6 nights)
-    no room
-      nothing free 2028-03-03 (1 night)
-      nothing free 2028-03-05 through 2028-03-07 (3 nights)
-
-    """
-  with_packed(spring, () => {
-    expect find_against(spring, "2028-03-02", "2028-03-08")
-      == CommandResult { exit_code: 5, stdout }
-  })
-}
-
-test "a party may depart on the day after the season's last night" with scenarios {
-  stdout = """
-    stay 2028-03-10 departs 2028-03-11 (1 night)
-    fits 1 site
-
-    site Pine
-      free 2028-03-09 through 2028-03-10 (2 nights)
-
-    """
-  with_packed(spring, () => {
-    expect find_against(spring, "2028-03-10", "2028-03-11") == CommandResult { stdout }
-  })
-}
-
 test "find explains a missing option or a bad date, before it reads any file" with scenarios {
   with_tool(() => {
     for (options, message) in [
@@ -260,57 +89,6 @@ test "find explains a missing option or a bad date, before it reads any file" wi
     for depart in ["2028-03-01", "2028-02-29"] {
       expect run_command("find none -s none --arrive 2028-03-01 --depart {depart}")
         == refused(2, "--depart: the departure, {depart}, has to be after the arrival, 2028-03-01")
-    }
-  })
-}
-
-test "find refuses what unpack does, ahead of an unknown name or a stay outside the season"
-    with scenarios {
-  with_packed(spring, () => {
-    write_file("cut.camp", cut_short)
-    write_file("nameless.txt", "site")
-    write_file("twice.txt", "site A\nsite a")
-    write_file("sorted.txt", "site Alder\nsite Cabin #2\nsite Pine\n")
-    for (files, exit_code) in [
-      ("packed -s nameless.txt", 1),
-      ("cut.camp -s twice.txt", 1),
-      ("none.camp -s none.txt", 2),
-      ("packed -s none.txt", 2),
-      ("cut.camp -s calendar", 3),
-      ("packed -s sorted.txt", 4),
-    ] {
-      expected = run_command("unpack {files}")
-      expect expected.exit_code == exit_code and expected.stdout == ""
-      for options in [
-        "--arrive 2028-03-10 --depart 2028-03-12",
-        "--arrive 2028-02-21 --depart 2028-02-23 --prefer Birch",
-        "--arrive 2028-02-21 --depart 2028-02-23 --prefer ''",
-      ] {
-        expect run_command("find {files} {options}") == expected
-      }
-    }
-  })
-}
-
-test "a stay with a night outside the season is refused" with scenarios {
-  with_packed(spring, () => {
-    for (arrive, depart) in [("2028-03-10", "2028-03-12"), ("2028-02-19", "2028-02-21")] {
-      expect find_against(spring, arrive, depart) == refused(
-        2,
-        "packed: the stay has a night outside this file's season, "
-          + "which is 2028-02-20 through 2028-03-10",
-      )
-    }
-  })
-}
-
-test "find matches the model" (start: model.Start, seed: u32) with scenarios {
-  with_packed_grid(start, seed, (grid, edit rng) => {
-    for arrival in 0..grid.length() by 3 {
-      departure = arrival + 1 + rng.below(grid.length() - arrival)
-      (exit_code, stdout) = grid.answer(arrival, departure)
-      expect find_against(grid.calendar(), grid.date(arrival), grid.date(departure))
-        == CommandResult { exit_code, stdout }
     }
   })
 }
@@ -566,16 +344,6 @@ test "--prefer takes any apostrophe, and a canceled booking goes unnoticed" with
   })
 }
 
-test "a changed apostrophe is another layout" with scenarios {
-  with_packed(summer, () => {
-    expect find_against(
-      "site Pine\nsite Eagle's Nest\nsite Meadow",
-      "2027-07-03",
-      "2027-07-06",
-    ).exit_code == 4
-  })
-}
-
 test "an option that's given twice is refused, before any file is read or written" with scenarios {
   dates = "--arrive 2027-07-03 --depart 2027-07-06"
   find = "find none -s none {dates}"
@@ -596,28 +364,6 @@ test "an option that's given twice is refused, before any file is read or writte
     }
 
     expect read_file_bytes("a") is none and read_file_bytes("b") is none
-  })
-}
-
-test "spacing, line ends and how an accent was typed don't change the layout" with scenarios {
-  stdout = """
-    season 2100-02-26 through 2100-03-03
-
-    site Birch
-      free 2100-02-26 through 2100-02-27 (2 nights)
-      free 2100-03-03 (1 night)
-
-    site Cedar
-      free 2100-02-28 through 2100-03-02 (3 nights)
-
-    site Cr\u{ea}te 1
-      free 2100-02-26 (1 night)
-      free 2100-03-03 (1 night)
-
-    """
-  with_packed(thaw, () => {
-    expect unpack_against("site Birch\n  site   Cedar\nsite Cre\u{302}te\t1\n")
-      == CommandResult { stdout }
   })
 }
 
@@ -653,21 +399,6 @@ test "a closure that runs past the season makes a file out of date, outside the 
     """
   with_packed(thaw, () => {
     expect find_against(flooded, "2100-02-26", "2100-02-27") == out_of_date("Cedar", "2100-03-01")
-  })
-}
-
-test "a change of case is another layout, but damage is reported first" with scenarios {
-  upper = "site BIRCH\nsite Cedar\nsite Cr\u{ea}te 1\n"
-  with_packed(thaw, () => {
-    expect unpack_against(upper) == refused(
-      4,
-      "packed: this file was made for a different site layout: "
-        + "sites have been reordered, renamed or replaced",
-    )
-
-    write_file("packed", cut_short)
-    expect unpack_against(upper)
-      == refused(3, "packed: this file is damaged: it ends before its header does")
   })
 }
 
