@@ -102,32 +102,6 @@ fn free_text(start: Start, season: Span, lines: [Dates]) -> Text {
   if text.is_empty() { "  no free nights\n" } else { text }
 }
 
-// Returns a calendar's text, and what unpacking it should print.
-pub fn calendar_and_report(start: Start, season: Span, sites: Sites) -> (Text, Text) {
-  heading = "season {nights_text(start, season.from, season.end())}\n"
-  var calendar = copy heading, report = copy heading
-  for number, drawn in sites {
-    lines = acceptable(drawn, season)
-    calendar.add("site {number}\n")
-    for line in lines { calendar.add(line_text(start, line)) }
-    report.add("\nsite {number}\n{free_text(start, season, lines)}")
-  }
-
-  (calendar, report)
-}
-
-// Returns the line in that calendar of the first site that's booked but never open.
-pub fn never_open_line(season: Span, sites: Sites) -> Int? {
-  var site_line = 2
-  for drawn in sites {
-    lines = acceptable(drawn, season)
-    if is_booked_but_never_open(lines) { return site_line }
-    site_line += 1 + lines.size
-  }
-
-  none
-}
-
 // Ways to comment out a line.
 pub table Marks | text: Str {
   spaced        | "# "
@@ -137,7 +111,7 @@ pub table Marks | text: Str {
 }
 
 // A site that may be switched off, along with its dates, of which one line may have been missed.
-pub data Listing { dates: List<Dates>, marks: Marks?, missed: Offset? }
+pub data Listing { dates: List<Dates>, marks: Marks? = none, missed: Offset? = none }
 
 pub type Listings = List<Listing> where it.size <= 6
 
@@ -146,33 +120,30 @@ pub type Outcome = report(Text) | left_behind(line: Int) | never_open(line: Int)
 
 // Returns a calendar's text, and what should come of it. A site that's switched off has no effect
 // on the others, or else the pack stops.
-pub fn calendar_with_sites_off(
-  start: Start,
-  season: Span,
-  first: List<Dates>,
-  others: Listings,
-) -> (Text, Outcome) {
-  var (calendar, report) = calendar_and_report(start, season, [first])
-  var blamed = List<Int>(), never_open = never_open_line(season, [first])
-  for at, site in others {
+pub fn calendar_and_outcome(start: Start, season: Span, sites: [Listing]) -> (Text, Outcome) {
+  heading = "season {nights_text(start, season.from, season.end())}\n"
+  var calendar = copy heading, report = copy heading
+  var left_behind = List<Int>(), never_open = List<Int>()
+  for number, site in sites {
     lines = acceptable(site.dates, season)
     marks = site.marks?.text else ""
-    calendar.add("{marks}site Lot {at}\n")
+    calendar.add("{marks}site Lot {number}\n")
     site_line = calendar.count("\n")
     for place, line in lines {
       is_missed = site.marks is not none and site.missed is some(n) and n % lines.size == place
-      if is_missed { blamed.push(site_line) } else { calendar.add(marks) }
+      if is_missed { left_behind.push(site_line) } else { calendar.add(marks) }
       calendar.add(line_text(start, line))
     }
 
     if site.marks is none {
-      report.add("\nsite Lot {at}\n{free_text(start, season, lines)}")
-      if never_open is none and is_booked_but_never_open(lines) { never_open = site_line }
+      report.add("\nsite Lot {number}\n{free_text(start, season, lines)}")
+      if is_booked_but_never_open(lines) { never_open.push(site_line) }
     }
   }
 
-  if blamed.first() is some(line) { return (calendar, :left_behind(line)) }
-  (calendar, if never_open is some(line) { :never_open(line) } else { :report(report) })
+  if left_behind.first() is some(line) { return (calendar, :left_behind(line)) }
+  if never_open.first() is some(line) { return (calendar, :never_open(line)) }
+  (calendar, :report(report))
 }
 
 // For each site, whether it's free on each night of a season that begins at the start.

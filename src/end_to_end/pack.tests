@@ -129,20 +129,34 @@ test "what only looks like a slip is packed, and an index may have the slip itse
   })
 }
 
+fn expect_outcome(text: Str, outcome: model.Outcome) {
+  packing = pack_calendar(text)
+  match outcome {
+    :left_behind(line) => expect packing == dates_left_behind(line)
+    :never_open(line) => expect packing == never_open(line)
+    :report(stdout) => {
+      expect packing == CommandResult {}
+      expect unpack_against(text) == CommandResult { stdout }
+    }
+  }
+}
+
 test "packing and unpacking matches the model" (
   start: model.Start,
   season: model.Span,
   sites: model.Sites,
 ) with scenarios {
-  opened = sites.map(drawn => model.opened(drawn, season))
-  (text, expected) = model.calendar_and_report(start, season, opened)
-  with_tool(() => {
-    if model.never_open_line(season, sites) is some(line) {
-      expect pack_calendar(model.calendar_and_report(start, season, sites).0) == never_open(line)
-    }
+  drawn = sites.map(dates => model.Listing { dates })
+  (drawn_text, drawn_outcome) = model.calendar_and_outcome(start, season, drawn)
 
-    expect pack_calendar(text) == CommandResult {}
-    expect run_command("unpack packed -s calendar") == CommandResult { stdout: expected }
+  // A site as drawn may be booked but never open. Once it's opened, every input gives a report.
+  opened = sites.map(dates => model.Listing { dates: model.opened(dates, season) })
+  (text, outcome) = model.calendar_and_outcome(start, season, opened)
+  expect outcome is :report(_)
+
+  with_tool(() => {
+    expect_outcome(drawn_text, drawn_outcome)
+    expect_outcome(text, outcome)
   })
 }
 
@@ -152,16 +166,7 @@ test "switching a site off never changes another's nights" (
   first: List<model.Dates>,
   others: model.Listings,
 ) with scenarios {
-  (text, outcome) = model.calendar_with_sites_off(start, season, first, others)
-  with_tool(() => {
-    packing = pack_calendar(text)
-    match outcome {
-      :left_behind(line) => expect packing == dates_left_behind(line)
-      :never_open(line) => expect packing == never_open(line)
-      :report(expected) => {
-        expect packing == CommandResult {}
-        expect run_command("unpack packed -s calendar") == CommandResult { stdout: expected }
-      }
-    }
-  })
+  sites = [model.Listing { dates: first }] + others
+  (text, outcome) = model.calendar_and_outcome(start, season, sites)
+  with_tool(() => expect_outcome(text, outcome))
 }
