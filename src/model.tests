@@ -46,6 +46,34 @@ fn nights_text(start: Start, from: Int, end: Int) -> Text {
   }
 }
 
+fn counted(count: Int, noun: Str) -> Text {
+  if count == 1 { "1 {noun}" } else { "{count} {noun}s" }
+}
+
+fn free_line(start: Start, from: Int, end: Int) -> Text {
+  "free {nights_text(start, from, end)} ({counted(end - from, "night")})\n"
+}
+
+fn stay_line(start: Start, from: Int, end: Int) -> Text {
+  "stay {date(start, from)} departs {date(start, end)} ({counted(end - from, "night")})\n"
+}
+
+// Returns each longest run of nights between the two days that pass the test, as its first night
+// and the day after its last.
+fn runs_where(from: Int, end: Int, passes: fn(Int) -> Bool) -> List<(Int, Int)> {
+  var runs = List<(Int, Int)>(), count = 0
+  for night in from..=end {
+    if night < end and passes(night) {
+      count += 1
+    } else if count > 0 {
+      runs.push((night - count, night))
+      count = 0
+    }
+  }
+
+  runs
+}
+
 // Leaves out the lines that would be refused: dates that miss the season, and double bookings.
 fn acceptable(lines: [Dates], season: Span) -> List<Dates> {
   var kept = List<Dates>()
@@ -83,23 +111,15 @@ fn line_text(start: Start, line: Dates) -> Text {
   }
 }
 
-fn free_text(start: Start, season: Span, lines: [Dates]) -> Text {
-  var text = "", count = 0
-  for night in season.from..=season.end() {
-    kinds = lines.filter(line => line.span.has(night)).map(line => line.kind)
-    if season.has(night)
-        and kinds.has(:open)
-        and not kinds.has(:closed)
-        and not kinds.has(:booked) {
-      count += 1
-    } else if count > 0 {
-      noun = if count == 1 { "night" } else { "nights" }
-      text.add("  free {nights_text(start, night - count, night)} ({count} {noun})\n")
-      count = 0
-    }
-  }
+fn is_free_on(night: Int, lines: [Dates]) -> Bool {
+  kinds = lines.filter(line => line.span.has(night)).map(line => line.kind)
+  kinds.has(:open) and not kinds.has(:closed) and not kinds.has(:booked)
+}
 
-  if text.is_empty() { "  no free nights\n" } else { text }
+fn free_text(start: Start, season: Span, lines: [Dates]) -> Text {
+  runs = runs_where(season.from, season.end(), night => is_free_on(night, lines))
+  if runs.is_empty() { return "  no free nights\n" }
+  runs.map(((from, end)) => "  {free_line(start, from, end)}").join("")
 }
 
 // Ways to comment out a line.
@@ -210,16 +230,56 @@ fn Grid.vacancies(self, night: Int) -> List<Vacancy> {
   found.sorted_by(vacancy => vacancy.end - vacancy.from)
 }
 
-fn counted(count: Int, noun: Str) -> Text {
-  if count == 1 { "1 {noun}" } else { "{count} {noun}s" }
+// Returns the exit code of `find`, and what it should print, for a stay that's in the season.
+pub fn Grid.answer(self, arrival: Int, departure: Int, preferred: Int? = none) -> (u8, Text) {
+  heading = stay_line(@start, arrival, departure)
+  if @fits_text(arrival, departure, preferred) is some(text) { return (0, heading + text) }
+  if @no_room_text(arrival, departure) is some(text) { return (5, heading + text) }
+  (0, heading + @plan_text(arrival, departure, preferred))
 }
 
-fn free_line(start: Start, from: Int, end: Int) -> Text {
-  "free {nights_text(start, from, end)} ({counted(end - from, "night")})\n"
+// Returns none if no site is free for the whole stay.
+fn Grid.fits_text(self, arrival: Int, departure: Int, preferred: Int?) -> Text? {
+  fitting = @vacancies(arrival).filter(vacancy => vacancy.end >= departure)
+  if fitting.is_empty() { return none }
+
+  var text = "fits {counted(fitting.size, "site")}\n"
+  favorite = fitting.filter(fit => fit.site == preferred)
+  for fit in favorite + fitting.filter(fit => fit.site != preferred) {
+    text.add("\nsite {fit.site}\n  {free_line(@start, fit.from, fit.end)}")
+  }
+
+  text
 }
 
-fn stay_line(start: Start, from: Int, end: Int) -> Text {
-  "stay {date(start, from)} departs {date(start, end)} ({counted(end - from, "night")})\n"
+// Returns none if each night of the stay has a free site.
+fn Grid.no_room_text(self, arrival: Int, departure: Int) -> Text? {
+  full = runs_where(arrival, departure, night => @vacancies(night).is_empty())
+  if full.is_empty() { return none }
+  "no room\n" + full.map(((from, end)) => "  nothing {free_line(@start, from, end)}").join("")
+}
+
+// Takes the preferred site if that adds no move. Otherwise tries for the whole rest of the stay,
+// and then for one night less each time.
+fn Grid.plan_text(self, arrival: Int, departure: Int, preferred: Int?) -> Text {
+  needed = @legs_needed(departure)
+  var legs = List<Text>(), from = arrival, end = departure
+  while from < departure {
+    vacancies = @vacancies(from)
+    wanted = vacancies.first_where(vacancy => {
+      vacancy.site == preferred and 1 + needed[min(vacancy.end, departure)] == needed[from]
+    })
+
+    if (wanted else vacancies.first_where(vacancy => vacancy.end >= end)) is some(taken) {
+      end = min(taken.end, departure)
+      legs.push("\nsite {taken.site}\n  {stay_line(@start, from, end)}")
+      (from, end) = (end, departure)
+    } else {
+      end -= 1
+    }
+  }
+
+  "fits with {counted(legs.size - 1, "move")}\n{legs.join("")}"
 }
 
 // For each day up to the departure, returns the fewest legs in which the stay could be finished
@@ -235,52 +295,4 @@ fn Grid.legs_needed(self, departure: Int) -> List<Int> {
   }
 
   needed
-}
-
-// Returns the exit code of `find`, and what it should print, for a stay that's in the season.
-pub fn Grid.answer(self, arrival: Int, departure: Int, preferred: Int? = none) -> (u8, Text) {
-  heading = stay_line(@start, arrival, departure)
-  var body = ""
-  fitting = @vacancies(arrival).filter(vacancy => vacancy.end >= departure)
-  favorite = fitting.filter(fit => fit.site == preferred)
-  for fit in favorite + fitting.filter(fit => fit.site != preferred) {
-    body.add("\nsite {fit.site}\n  {free_line(@start, fit.from, fit.end)}")
-  }
-
-  if not body.is_empty() {
-    return (0, "{heading}fits {counted(fitting.size, "site")}\n{body}")
-  }
-
-  var full = 0
-  for night in arrival..=departure {
-    if night < departure and @vacancies(night).is_empty() {
-      full += 1
-    } else if full > 0 {
-      body.add("  nothing {free_line(@start, night - full, night)}")
-      full = 0
-    }
-  }
-
-  if not body.is_empty() { return (5, "{heading}no room\n{body}") }
-
-  // Takes the preferred site if that adds no move. Otherwise tries for the whole rest of the stay,
-  // and then for one night less each time.
-  needed = @legs_needed(departure)
-  var from = arrival, end = departure, moves = -1
-  while from < departure {
-    vacancies = @vacancies(from)
-    wanted = vacancies.first_where(vacancy => {
-      vacancy.site == preferred and 1 + needed[min(vacancy.end, departure)] == needed[from]
-    })
-
-    if (wanted else vacancies.first_where(vacancy => vacancy.end >= end)) is some(taken) {
-      end = min(taken.end, departure)
-      body.add("\nsite {taken.site}\n  {stay_line(@start, from, end)}")
-      (from, end, moves) = (end, departure, moves + 1)
-    } else {
-      end -= 1
-    }
-  }
-
-  (0, "{heading}fits with {counted(moves, "move")}\n{body}")
 }
