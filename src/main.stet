@@ -1,6 +1,8 @@
 // The command line: reads the files, calls the codec, and reports what went wrong.
 must not panic
 
+part output
+
 import cli
 import io
 import system
@@ -14,11 +16,6 @@ import ./search
 import ./site_index
 import ./staleness
 import ./written
-
-// A save adds to these, and doesn't replace the file that they may be redirected to.
-const standard_streams: List<Text> = [
-  "/dev/stdout", "/dev/fd/1", "/proc/self/fd/1", "/dev/stderr", "/dev/fd/2", "/proc/self/fd/2",
-]
 
 // Packs a campsite calendar into one bit per site per night, unpacks it, and finds room in it.
 type Command =
@@ -116,58 +113,6 @@ fn pack(source: cli.File, out: cli.File) {
 
   check_output(out)
   save(out.path(), packed)
-}
-
-spec fn is_filled_file(found: io.Stat?) -> Bool {
-  found is some(stat) and stat.kind == :file and stat.size != 0
-}
-
-// Refuses an output that has something in it which saving there would spoil.
-fn check_output(out: cli.File) {
-  claim never uses files except [files.read]
-
-  // It never refuses a new file, an empty one, a pipe or a device, or one that was packed before.
-  claim if fails Refusal(_) {
-    (any io.stat(at) returned found { at == out.path() and is_filled_file(found) })
-      and if standard_streams.has(out.text()) {
-        any io.read(at, _) returned earlier {
-          at == out.path() and calendar.read_index(earlier) succeeds
-        }
-      } else {
-        every earlier: List<u8> {
-          if io.holds(out.path().display(), earlier) { not earlier.starts_with("CAMP\u{1}") }
-        }
-      }
-  }
-
-  // Reading a pipe or a terminal would wait, and the empty file of a `>` may not be ours to read.
-  stat = io.stat(out.path()) else return
-  if stat.kind != :file or stat.size == 0 { return }
-
-  if standard_streams.has(out.text()) {
-    contents = io.read(out.path())
-    _ = calendar.read_index(contents) catch _ { return }
-    fail refusal(:cannot_run, out, "the packed file would replace a calendar or a site index")
-  }
-
-  if io.open(out.path()).read_exact(0, signature.size) != signature {
-    fail refusal(
-      :cannot_run,
-      out,
-      "this isn't a packed file, so delete it first if it's really to be replaced",
-    )
-  }
-}
-
-// Replaces the file all at once. It's a function of its own so that claims can name its bytes.
-fn save(to: Path, packed: [u8]) {
-  claim never uses files except [io.save_or_print]
-  claim before io.save_or_print(out, _) { out == to }
-
-  // A write that failed is never passed off as done.
-  claim if succeeds { io.save_or_print returned _ }
-
-  io.save_or_print(to, add => add(packed))
 }
 
 fn unpack(source: cli.File, sites: cli.File) {
