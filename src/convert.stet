@@ -1,14 +1,21 @@
-// All that packing and unpacking work out, from the bytes that were read. guarantees.stet has the
-// rules that span both.
+// All that the three commands work out, from the bytes that were read. guarantees.stet says what
+// staff can rely on in the results.
 import ./availability { Availability }
 import ./calendar { Calendar }
 import ./entries { Line, read_lines }
+import ./nights { Stay }
 import ./packed_file { holds, is_sound, was_made_with }
+import ./search { Answer }
+import ./site_index
+import ./staleness
 import ./written
 
 // The sites' names, their nights in the same order, and the lines that the index was read from.
 pub data Unpacked { index: List<Text>, free: Availability, lines: List<Line> }
   where free.site_count == index.size
+
+// An answer, and the names of the sites that it gives by position.
+pub data Found { index: List<Text>, answer: Answer }
 
 // Turns a calendar's text into a packed file.
 pub fn pack(text: [u8]) -> List<u8> {
@@ -44,6 +51,29 @@ pub fn unpack(file: [u8], index_text: [u8]) -> Unpacked {
   index = calendar.list_sites(lines)
   free = packed_file.decode(file, index)
   Unpacked { index, free, lines }
+}
+
+// Looks for room in a packed file. `prefer` is the name of a site that the party has asked for.
+pub fn find(file: [u8], index_text: [u8], stay: Stay, prefer: Text?) -> Found {
+  // It searches just what `unpack` gives. It only refuses what can't be unpacked, a file that's out
+  // of date, a name that no site has, or a stay outside the season.
+  claim if unpack(file, index_text) returns unpacked
+      and read_lines(index_text) returns lines
+      and staleness.is_up_to_date(unpacked.free, lines)
+      and site_index.preferred_site(unpacked.index, prefer) returns preferred
+      and search.find_room(unpacked.free, stay, preferred) returns answer {
+    succeeds and result.index == unpacked.index and result.answer == answer
+  } else {
+    fails
+  }
+
+  claim if succeeds { result.answer.is_within(result.index.size) }
+
+  unpacked = unpack(file, index_text)
+  staleness.check(unpacked.free, unpacked.lines)
+  preferred = site_index.preferred_site(unpacked.index, prefer)
+  answer = search.find_room(unpacked.free, stay, preferred)
+  Found { index: unpacked.index, answer }
 }
 
 pub spec fn is_packing_of(file: [u8], lines: [Line]) -> Bool {

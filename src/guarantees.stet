@@ -1,9 +1,10 @@
-// What staff can rely on, from a calendar's lines to the ranges that are unpacked. The claims in
-// main.stet say that the commands save and print just what `pack` and `unpack` return here.
-import ./convert { pack, unpack }
+// What staff can rely on, from a calendar's lines to the nights that are shown or offered. The
+// claims in main.stet say that each command saves or prints just what its function here returns.
+import ./convert { find, pack, unpack }
 import ./entries { Line, read_lines }
 import ./nights { Night, Nights, Stay, date_text }
-import ./site_index { digest_of }
+import ./search
+import ./site_index { digest_of, is_named, preferred_site }
 import ./staleness
 import ./written
 
@@ -101,6 +102,44 @@ pub proof fn no_booking_goes_to_a_site_that_never_opens(text: [u8], at: Size) {
 
   if read_lines(text) returns lines and at < lines.size and lines[at].entry is :booked(stay) {
     written.stay_is_under_its_site(lines, at, stay)
+  }
+}
+
+// `find` never offers a site for a night that the index shows as booked or closed there.
+pub proof fn no_taken_night_is_offered(file: [u8], index_text: [u8], stay: Stay, prefer: Text?) {
+  claim if find(file, index_text, stay, prefer) returns found {
+    read_lines(index_text) returns lines and every site: Int {
+      every night: Int {
+        if found.answer.offers(site, night) { not written.is_taken(lines, site, night) }
+      }
+    }
+  }
+
+  if unpack(file, index_text) returns unpacked
+      and preferred_site(unpacked.index, prefer) returns preferred {
+    search.only_free_nights_are_offered(unpacked.free, stay, preferred)
+  }
+}
+
+// In an index that was accepted, `--prefer` means the one site that has the name, and no other.
+pub proof fn only_the_named_site_is_preferred(
+  file: [u8],
+  index_text: [u8],
+  prefer: Text?,
+  site: Size,
+) {
+  claim if unpack(file, index_text) returns unpacked
+      and preferred_site(unpacked.index, prefer) returns preferred
+      and site < unpacked.index.size {
+    (site == preferred) == is_named(unpacked.index[site], prefer)
+  }
+
+  if unpack(file, index_text) returns unpacked
+      and read_lines(index_text) returns lines
+      and preferred_site(unpacked.index, prefer) returns some(found)
+      and site < unpacked.index.size
+      and site != found {
+    written.sites_have_different_names(lines, min(site, found), max(site, found))
   }
 }
 

@@ -7,7 +7,7 @@ import cli
 import io
 import system
 import ./calendar
-import ./convert { Unpacked }
+import ./convert
 import ./entries
 import ./nights { Night, Stay, date_text }
 import ./packed_file { signature }
@@ -15,7 +15,6 @@ import ./report
 import ./search
 import ./site_index
 import ./staleness
-import ./written
 
 // Packs a campsite calendar into one bit per site per night, unpacks it, and finds room in it.
 type Command =
@@ -141,128 +140,65 @@ fn unpack(source: cli.File, sites: cli.File) {
     }
   }
 
-  unpacked = load(source, sites)
+  packed = io.read(source.path())
+  index_text = io.read(sites.path())
+  unpacked = with_refusals(source, sites, () => convert.unpack(packed, index_text))
   report.print(unpacked.free, unpacked.index)
 }
 
-// Reads a packed file against a site index.
-fn load(source: cli.File, sites: cli.File) -> Unpacked {
-  packed = io.read(source.path())
-  text = io.read(sites.path())
-  convert.unpack(packed, text) catch e {
-    fail match e {
-      entries.BadLine(line) => refusal(:bad_calendar, sites, "{line}")
-      calendar.Mistake(mistake) => refusal(:bad_calendar, sites, "{mistake}")
-      packed_file.Unreadable(damage) => refusal(:damaged_file, source, "{damage}")
-      packed_file.OtherLayout(layout) => refusal(:other_layout, source, "{layout}")
-    }
-  }
-}
-
-fn find(source: cli.File, sites: cli.File, stay: Stay, prefer: cli.AnyText?) -> Outcome {
+fn find(source: cli.File, sites: cli.File, stay: Stay, prefer: Text?) -> Outcome {
   claim never uses files except [files.read]
 
-  // It prints the answer for the file and the index that it read, and nothing else. That never
-  // offers a site for a night that the index shows as booked or closed there.
+  // It prints the answer for the file and the index that it read, and nothing else.
   claim if succeeds {
     any io.read(file_path, _) returned file {
       any io.read(index_path, _) returned text {
         file_path == source.path()
           and index_path == sites.path()
-          and convert.unpack(file, text) returns unpacked
-          and read_preferred(prefer, unpacked.index) returns preferred
-          and search.find_room(unpacked.free, stay, preferred) returns answer
-          and io.printed() == report.answer_text(stay, answer, unpacked.index)
-          and (result == :no_room) == (answer is :no_room(_))
-          and entries.read_lines(text) returns lines
-          and staleness.is_up_to_date(unpacked.free, lines)
-          and offers_no_taken_night(answer, lines)
+          and convert.find(file, text, stay, prefer) returns found
+          and io.printed() == report.answer_text(stay, found.answer, found.index)
+          and (result == :no_room) == (found.answer is :no_room(_))
       }
     }
   }
 
-  // It only refuses what can't be unpacked, a file that's out of date, a name that no site has, or
-  // a stay outside the season, and then prints nothing.
+  // It only refuses what can't be answered, and then prints nothing.
   claim if fails Refusal(_) {
     io.printed() == [] and any io.read(file_path, _) returned file {
       any io.read(index_path, _) returned text {
         file_path == source.path()
           and index_path == sites.path()
-          and if convert.unpack(file, text) returns unpacked
-              and staleness.is_up_to_date(unpacked.free, unpacked.lines)
-              and read_preferred(prefer, unpacked.index) returns preferred {
-                search.find_room(unpacked.free, stay, preferred) fails
-              }
+          and convert.find(file, text, stay, prefer) fails
       }
     }
   }
 
-  unpacked = load(source, sites)
-  staleness.check(unpacked.free, unpacked.lines) catch e {
-    fail refusal(:out_of_date, source, "{e}")
-  }
-
-  preferred = read_preferred(prefer, unpacked.index)
-  prove if preferred is some(site) { site < unpacked.free.site_count }
-  answer = search.find_room(unpacked.free, stay, preferred) catch e {
-    fail refusal(:cannot_run, source, "{e}")
-  }
-
-  proof search.only_free_nights_are_offered(unpacked.free, stay, preferred)
-  prove offers_no_taken_night(answer, unpacked.lines)
-  report.print_answer(stay, answer, unpacked.index)
-  if answer is :no_room(_) { :no_room } else { :done }
+  packed = io.read(source.path())
+  index_text = io.read(sites.path())
+  found = with_refusals(source, sites, () => convert.find(packed, index_text, stay, prefer))
+  report.print_answer(stay, found.answer, found.index)
+  if found.answer is :no_room(_) { :no_room } else { :done }
 }
 
-spec fn offers_no_taken_night(answer: search.Answer, lines: [entries.Line]) -> Bool {
-  every site: Int {
-    every night: Int {
-      if answer.offers(site, night) { not written.is_taken(lines, site, night) }
+// Does the work of `unpack` or `find`, and blames each failure on the file or the option at fault.
+fn with_refusals<T>(
+  source: cli.File,
+  sites: cli.File,
+  work: fn() -> T fails entries.BadLine | calendar.Mistake | packed_file.Unreadable | packed_file.OtherLayout | staleness.OutOfDate | site_index.NoSuchSite | search.OutsideSeason,
+) -> T {
+  work() catch e {
+    fail match e {
+      entries.BadLine(line) => refusal(:bad_calendar, sites, "{line}")
+      calendar.Mistake(mistake) => refusal(:bad_calendar, sites, "{mistake}")
+      packed_file.Unreadable(damage) => refusal(:damaged_file, source, "{damage}")
+      packed_file.OtherLayout(layout) => refusal(:other_layout, source, "{layout}")
+      staleness.OutOfDate(stale) => refusal(:out_of_date, source, "{stale}")
+      site_index.NoSuchSite(unknown) => Refusal {
+        trouble: :cannot_run,
+        message: "--prefer: {unknown}",
+      }
+      search.OutsideSeason(outside) => refusal(:cannot_run, source, "{outside}")
     }
-  }
-}
-
-// Returns the position of the site that the option names, or none if the option was left out.
-fn read_preferred(prefer: cli.AnyText?, index: [Text]) -> Size? {
-  claim succeeds == (prefer is none or any listed in index { is_named(listed, prefer) })
-  claim if succeeds {
-    if result is some(site) {
-      site < index.size and is_named(index[site], prefer)
-    } else {
-      prefer is none
-    }
-  }
-
-  name = (try prefer).text()
-  site = site_index.position_of(index, name)
-    else fail Refusal { trouble: :cannot_run, message: "--prefer: no site is named \"{name}\"" }
-
-  site
-}
-
-spec fn is_named(listed: Str, prefer: cli.AnyText?) -> Bool {
-  prefer is some(name) and entries.name_key(listed) == entries.name_key(name.text())
-}
-
-// In an index that was accepted, the option means the one site that has the name, and no other.
-pub proof fn only_the_named_site_is_preferred(
-  file: [u8],
-  text: [u8],
-  prefer: cli.AnyText?,
-  site: Size,
-) {
-  claim if convert.unpack(file, text) returns unpacked
-      and read_preferred(prefer, unpacked.index) returns preferred
-      and site < unpacked.index.size {
-    (site == preferred) == is_named(unpacked.index[site], prefer)
-  }
-
-  if convert.unpack(file, text) returns unpacked
-      and entries.read_lines(text) returns lines
-      and read_preferred(prefer, unpacked.index) returns some(found)
-      and site < unpacked.index.size
-      and site != found {
-    written.sites_have_different_names(lines, min(site, found), max(site, found))
   }
 }
 
@@ -305,7 +241,7 @@ fn run(command: Command) -> Outcome {
       and source == named
       and sites == options.sites
       and are_dates_of(stay, options.arrive, options.depart)
-      and prefer == options.prefer
+      and prefer == options.prefer?.text()
   }
 
   claim if succeeds {
@@ -316,8 +252,10 @@ fn run(command: Command) -> Outcome {
   match command {
     :pack(source, options) => pack(source, options.out)
     :unpack(source, options) => unpack(source, options.sites)
-    :find(source, options) =>
-      return find(source, options.sites, read_stay(options.arrive, options.depart), options.prefer)
+    :find(source, options) => {
+      stay = read_stay(options.arrive, options.depart)
+      return find(source, options.sites, stay, options.prefer?.text())
+    }
   }
 
   :done

@@ -5,8 +5,34 @@ import ./entries { name_key }
 
 pub const fingerprint_size = 32
 
+pub data NoSuchSite { name: Text }
+
+NoSuchSite is Shown {
+  fn text(self) -> Text { "no site is named \"{@name}\"" }
+}
+
+// Returns the position of the site that a party has asked for, or none if it hasn't asked for one.
+pub fn preferred_site(index: [Text], prefer: Text?) -> Size? {
+  claim succeeds == (prefer is none or any listed_name in index { is_named(listed_name, prefer) })
+  claim if succeeds {
+    if result is some(site) {
+      site < index.size and is_named(index[site], prefer)
+    } else {
+      prefer is none
+    }
+  }
+
+  name = try prefer
+  site = position_of(index, name) else fail NoSuchSite { name }
+  site
+}
+
+pub spec fn is_named(listed_name: Str, prefer: Text?) -> Bool {
+  prefer is some(name) and name_key(listed_name) == name_key(name)
+}
+
 // Returns the position of the site with this name, by the rule that tells repeated sites.
-pub fn position_of(index: [Text], name: Str) -> Size? {
+fn position_of(index: [Text], name: Str) -> Size? {
   key = name_key(name)
   index.find_where(listed_name => name_key(listed_name) == key)
 }
