@@ -16,6 +16,9 @@ pub data Site {
   stays: List<Stay> = [],
 }
 
+// A file that's been accepted as a site index: a calendar, or just its site lines.
+pub data IndexFile { lines: List<Line> }
+
 // The ways in which lines that can each be read may still not make a calendar.
 pub type Mistake =
   | no_season
@@ -54,9 +57,31 @@ Mistake is Shown {
 
 pub fn read(file: [u8]) -> Calendar { assemble(entries.read_lines(file)) }
 
-// Whatever `pack` takes as a calendar, `unpack` takes as an index, with the same sites in order.
-pub proof fn both_commands_read_the_same_index(file: [u8]) {
-  claim if read(file) returns source { read_index(file) == source.index() }
+// Returns the site index: the sites' names, in order.
+pub fn Calendar.index(self) -> List<Text> { @sites.map(site => site.name) }
+
+// Every line of an index has to be readable, but only its sites are checked, and not its dates.
+pub fn read_index(file: [u8]) -> IndexFile {
+  claim succeeds == (entries.read_lines(file) returns lines and written.is_index(lines))
+  claim if succeeds {
+    entries.read_lines(file) returns lines and result.lines == lines
+  }
+
+  lines = entries.read_lines(file)
+  check_site_names(lines)
+  check_site_count(lines.count(line => line.entry is :site(_)))
+  IndexFile { lines }
+}
+
+pub fn IndexFile.names(self) -> List<Text> {
+  claim result == written.names(@lines)
+
+  @lines.filter_map(line => if line.entry is :site(name) { name } else { none })
+}
+
+// Whatever `pack` takes as a calendar, `--sites` takes as an index, with the same sites in order.
+pub proof fn a_calendar_is_its_own_index(file: [u8]) {
+  claim if read(file) returns source { read_index(file).names() == source.index() }
 }
 
 fn assemble(lines: [Line]) -> Calendar {
@@ -126,23 +151,6 @@ pub spec fn are_sites_of(sites: [Site], lines: [Line]) -> Bool {
       and site.closed == written.closed(said)
       and site.stays == written.stays(said)
   }
-}
-
-// Returns the site index: the sites' names, in order.
-pub fn Calendar.index(self) -> List<Text> { @sites.map(site => site.name) }
-
-// Reads just the site index, from a calendar or from a file that only has site lines.
-pub fn read_index(file: [u8]) -> List<Text> { list_sites(entries.read_lines(file)) }
-
-pub fn list_sites(lines: [Line]) -> List<Text> {
-  proved require entries.are_in_order(lines)
-  claim succeeds == written.is_index(lines)
-  claim if succeeds { result == written.names(lines) }
-
-  check_site_names(lines)
-  index: List<Text> = lines.filter_map(line => if line.entry is :site(name) { name } else { none })
-  check_site_count(index.size)
-  index
 }
 
 fn find_season(lines: [Line]) -> Nights {

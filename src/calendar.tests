@@ -64,7 +64,7 @@ test "no invisible character makes a name, or tells two sites apart" {
     }
 
     expect read_index("site {char} {char}") fails entries.BadLine { problem: :no_name, .. }
-    expect read_index("site A{char}\nsite B{char}") == ["A{char}", "B{char}"]
+    expect read_index("site A{char}\nsite B{char}").names() == ["A{char}", "B{char}"]
     for twin in ["{char} \u{e9} 1", "e{char}\u{301} 1", "\u{c9} {char} 1", "\u{e9} 1{char}"] {
       expect read_index("site \u{e9} 1\nsite {twin}") fails Mistake.repeated_site(2, 1)
     }
@@ -76,7 +76,7 @@ test "a name can't have the shape of a date anywhere in it, though an index may"
   name = "{each("", "B ", "Cr\u{e8}te", "B # since ", "1", "2027-")}{date}{each("", "1", " A")}"
   text = "{july}site A\nsite {name}"
   expect read(text) fails Mistake.date_in_name(3)
-  expect read_index(text) == ["A", name]
+  expect read_index(text).names() == ["A", name]
 }
 
 test "a name may have a keyword, or something that's nearly a date" {
@@ -108,7 +108,7 @@ test "dates below a switched-off site are refused, though an index may have them
   line = each("open 2027-07-04", "closed 2027-07-04", "booked 2027-07-03 departs 2027-07-06")
   text = "{july}site A\n# site flooded\n{between}{line}\nsite C"
   expect read(text) fails Mistake.dates_left_behind(3)
-  expect read_index(text) == ["A", "C"]
+  expect read_index(text).names() == ["A", "C"]
 }
 
 test "the nearest switched-off site is blamed, and not the mistakes that it causes" {
@@ -171,7 +171,7 @@ test "a booked site needs an open line of its own, though not in an index" {
   text =
     "{booked_site}{each("", "closed 2027-07-09\n", "# open 2027-07-04\n")}site B\nopen 2027-07-04"
   expect mistake_in(text) == "line 2: this site is booked but never open"
-  expect read_index(text) == ["A", "B"]
+  expect read_index(text).names() == ["A", "B"]
 }
 
 test "any open line will do for a booked site, and other sites need none" {
@@ -193,7 +193,7 @@ test "any other mistake is reported ahead of a site that's never open" {
 test "the index is the same from a calendar as from its site lines" {
   text = "{july}site B\nopen 2027-07-04\nsite A\n"
   expect read(text).index() == ["B", "A"]
-  expect read_index(each(text[..], "site B\nsite A")) == ["B", "A"]
+  expect read_index(each(text[..], "site B\nsite A")).names() == ["B", "A"]
 }
 
 test "an index is refused if it's empty, repeats a site or may have a mistyped one" {

@@ -1,7 +1,7 @@
 // All that the three commands work out, from the bytes that were read. guarantees.stet says what
 // staff can rely on in the results.
 import ./availability { Availability }
-import ./calendar { Calendar }
+import ./calendar { Calendar, IndexFile }
 import ./entries { Line, read_lines }
 import ./nights { Stay }
 import ./packed_file { holds, is_sound, was_made_with }
@@ -10,9 +10,8 @@ import ./site_index
 import ./staleness
 import ./written
 
-// The sites' names, their nights in the same order, and the lines that the index was read from.
-pub data Unpacked { index: List<Text>, free: Availability, lines: List<Line> }
-  where free.site_count == index.size
+// The sites' names, and their nights in the same order.
+pub data Unpacked { index: List<Text>, free: Availability } where free.site_count == index.size
 
 // An answer, and the names of the sites that it gives by position.
 pub data Found { index: List<Text>, answer: Answer }
@@ -44,13 +43,9 @@ pub fn unpack(file: [u8], index_text: [u8]) -> Unpacked {
     holds(file, result.free)
       and read_lines(index_text) returns lines
       and result.index == written.names(lines)
-      and result.lines == lines
   }
 
-  lines = read_lines(index_text)
-  index = calendar.list_sites(lines)
-  free = packed_file.decode(file, index)
-  Unpacked { index, free, lines }
+  decode(file, calendar.read_index(index_text))
 }
 
 // Looks for room in a packed file. `prefer` is the name of a site that the party has asked for.
@@ -69,11 +64,18 @@ pub fn find(file: [u8], index_text: [u8], stay: Stay, prefer: Text?) -> Found {
 
   claim if succeeds { result.answer.is_within(result.index.size) }
 
-  unpacked = unpack(file, index_text)
-  staleness.check(unpacked.free, unpacked.lines)
+  index_file = calendar.read_index(index_text)
+  unpacked = decode(file, index_file)
+  staleness.check(unpacked.free, index_file.lines)
   preferred = site_index.preferred_site(unpacked.index, prefer)
   answer = search.find_room(unpacked.free, stay, preferred)
   Found { index: unpacked.index, answer }
+}
+
+fn decode(file: [u8], index_file: IndexFile) -> Unpacked {
+  index = index_file.names()
+  free = packed_file.decode(file, index)
+  Unpacked { index, free }
 }
 
 pub spec fn is_packing_of(file: [u8], lines: [Line]) -> Bool {

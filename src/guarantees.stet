@@ -1,5 +1,6 @@
 // What staff can rely on, from a calendar's lines to the nights that are shown or offered. The
 // claims in main.stet say that each command saves or prints just what its function here returns.
+import ./calendar { read_index }
 import ./convert { find, pack, unpack }
 import ./entries { Line, read_lines }
 import ./nights { Night, Nights, Stay, date_text }
@@ -14,7 +15,8 @@ pub proof fn a_file_unpacks_against_its_own_calendar(text: [u8]) {
 
 pub proof fn a_file_is_up_to_date_with_its_own_calendar(text: [u8]) {
   claim if pack(text) returns file and unpack(file, text) returns unpacked {
-    staleness.check(unpacked.free, unpacked.lines) succeeds
+    read_index(text) returns index_file
+      and staleness.check(unpacked.free, index_file.lines) succeeds
   }
 }
 

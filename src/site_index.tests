@@ -45,11 +45,11 @@ test "a name finds a site just when a calendar would refuse it as a repeat of th
     "a\u{307}\u{34f}\u{323}",
   ]
   for name in names {
-    index = calendar.read_index("site {name}")
+    index = calendar.read_index("site {name}").names()
     for other in names {
       both = "site {name}\nsite {other}"
       if position_of(index, other) is none {
-        expect calendar.read_index(both).size == 2
+        expect calendar.read_index(both).names().size == 2
       } else {
         expect calendar.read_index(both) fails calendar.Mistake.repeated_site(2, 1)
       }
@@ -78,11 +78,12 @@ test "two names are one site exactly when they differ only in how they're typed"
   name = spell(rows, edit rng)
   other = spell(other_rows, edit rng)
 
-  expect (position_of(calendar.read_index("site {name}"), other) == 0) == (rows == other_rows)
+  expect (position_of(calendar.read_index("site {name}").names(), other) == 0)
+    == (rows == other_rows)
   both = "site {name}\nsite {other}"
   if rows == other_rows {
     expect calendar.read_index(both) fails calendar.Mistake.repeated_site(2, 1)
   } else {
-    expect calendar.read_index(both).size == 2
+    expect calendar.read_index(both).names().size == 2
   }
 }
