@@ -112,7 +112,7 @@ pub proof fn no_taken_night_is_offered(file: [u8], index_text: [u8], stay: Stay,
   claim if find(file, index_text, stay, prefer) returns found {
     read_lines(index_text) returns lines and every site: Int {
       every night: Int {
-        if found.answer.offers(site, night) { not written.is_taken(lines, site, night) }
+        if found.answer.shows_free(site, night) { not written.is_taken(lines, site, night) }
       }
     }
   }

@@ -22,7 +22,7 @@ pub spec fn Answer.is_within(self, site_count: Int) -> Bool {
 }
 
 // Whether the answer shows that site as free on that night, even one that's outside the stay.
-pub spec fn Answer.offers(self, site: Int, night: Int) -> Bool {
+pub spec fn Answer.shows_free(self, site: Int, night: Int) -> Bool {
   match self {
     :fits(offers) => any offer in offers { offer.site == site and offer.range.has(night) }
     :moves(legs) => any leg in legs {
@@ -48,7 +48,9 @@ pub fn find_room(free: Availability, stay: Stay, preferred: Size?) -> Answer {
 
   // It gives the first kind of answer that applies.
   claim if succeeds {
-    (result is :fits(_)) == any site in 0..free.site_count { has_room(free, site, stay) }
+    (result is :fits(_)) == any site in 0..free.site_count {
+      is_free_between(free, site, stay.arrival, stay.departure)
+    }
   }
 
   claim if succeeds {
@@ -65,7 +67,7 @@ pub fn find_room(free: Availability, stay: Stay, preferred: Size?) -> Answer {
     fail OutsideSeason { season: free.season }
   }
 
-  offers = offers_for(free, stay, preferred)
+  offers = sites_that_fit(free, stay, preferred)
   if not offers.is_empty() { return :fits(offers) }
 
   full = free.full_runs(wanted)
@@ -75,16 +77,16 @@ pub fn find_room(free: Availability, stay: Stay, preferred: Size?) -> Answer {
 
 // Returns the sites that are free for the whole stay. After the preferred one, the shortest range
 // comes first, so that small gaps are filled and long ones are kept to sell.
-fn offers_for(free: Availability, stay: Stay, preferred: Size?) -> List<Offer> {
+fn sites_that_fit(free: Availability, stay: Stay, preferred: Size?) -> List<Offer> {
   require free.season.has(stay.arrival)
   claim are_all_that_fit(free, result, stay, preferred)
 
-  fitting = offers_on(free, stay.arrival).filter(offer => offer.range.has(stay.departure - 1))
+  fitting = sites_free_on(free, stay.arrival).filter(offer => offer.range.has(stay.departure - 1))
   fitting.sorted_by(offer => (offer.site != preferred, offer.range.count(), offer.site))
 }
 
 // Returns the sites that are free on the night, in the index's order.
-fn offers_on(free: Availability, night: Night) -> List<Offer> {
+fn sites_free_on(free: Availability, night: Night) -> List<Offer> {
   require free.season.has(night)
   claim every offer in result { is_on_offer(free, offer, night) }
   claim every site in 0..free.site_count {
@@ -154,7 +156,7 @@ fn earliest_departures(free: Availability, stay: Stay) -> List<Night> {
     invariant day <= stay.departure and is_earliest_for(free, stay, day, days.size)
 
     days.push(day)
-    offers = offers_on(free, day - 1)
+    offers = sites_free_on(free, day - 1)
     first_free = offers.min_by(offer => offer.range.first) else panic("some site is free")
     prove every site in 0..free.site_count {
       not is_free_between(free, site, first_free.range.first - 1, day)
@@ -191,7 +193,7 @@ fn first_leg(free: Availability, stay: Stay) -> Leg {
   proved require not free.is_full(stay.arrival)
   claim result.stay.arrival == stay.arrival and is_longest_leg(free, result, stay.departure)
 
-  offers = offers_on(free, stay.arrival)
+  offers = sites_free_on(free, stay.arrival)
   best = offers.min_by(offer => (-offer.departure(stay), offer.range.count(), offer.site))
     else panic("some site is free")
 
@@ -216,18 +218,9 @@ pub proof fn only_free_nights_are_offered(free: Availability, stay: Stay, prefer
   claim if find_room(free, stay, preferred) returns answer {
     every site: Int {
       every night: Int {
-        if answer.offers(site, night) { free.is_free(site, night) }
+        if answer.shows_free(site, night) { free.is_free(site, night) }
       }
     }
-  }
-}
-
-// These three say what a party can rely on in a plan, whatever the rule that chose its sites.
-pub proof fn a_plan_has_only_free_nights(free: Availability, stay: Stay, preferred: Size?) {
-  require if preferred is some(site) { site < free.site_count }
-
-  claim if find_room(free, stay, preferred) returns answer and answer is :moves(legs) {
-    every leg in legs { has_room(free, leg.site, leg.stay) }
   }
 }
 
@@ -299,7 +292,7 @@ pub proof fn a_site_is_only_passed_over_to_save_a_move(
       end = min(range.last + 1, rest.departure)
       taken = Leg { site, stay: Stay { arrival: rest.arrival, departure: end } }
       prove not is_preferred_leg(free, taken, rest.departure, site)
-      prove has_room(free, site, taken.stay)
+      prove is_free_between(free, site, taken.stay.arrival, taken.stay.departure)
       prove fewest_legs(free, end, rest.departure) >= legs.size - at
       prove rival[0].stay.departure <= end
       a_rival_has_no_fewer_legs(free, rest, rival, end)
@@ -310,16 +303,18 @@ pub proof fn a_site_is_only_passed_over_to_save_a_move(
 
 // Whether the legs, in any order, give the party a free site on each night of its stay.
 spec fn houses_party(free: Availability, legs: [Leg], stay: Stay) -> Bool {
-  (every leg in legs { has_room(free, leg.site, leg.stay) })
-    and every night in stay.arrival..stay.departure { legs_on(legs, night) > 0 }
+  (every leg in legs {
+    is_free_between(free, leg.site, leg.stay.arrival, leg.stay.departure)
+  }) and every night in stay.arrival..stay.departure { legs_on(legs, night) > 0 }
 }
 
 spec fn legs_on(legs: [Leg], night: Int) -> Int {
   legs.count(leg => leg.stay.arrival <= night < leg.stay.departure)
 }
 
-spec fn has_room(free: Availability, site: Int, stay: Stay) -> Bool {
-  every night in stay.arrival..stay.departure { free.is_free(site, night) }
+// Whether the site is free on each night from the arrival up to, but not including, the departure.
+spec fn is_free_between(free: Availability, site: Int, arrival: Int, departure: Int) -> Bool {
+  every night in arrival..departure { free.is_free(site, night) }
 }
 
 spec fn is_on_offer(free: Availability, offer: Offer, night: Int) -> Bool {
@@ -345,10 +340,13 @@ spec fn are_all_that_fit(
   preferred: Size?,
 ) -> Bool {
   (every offer in offers {
-    is_on_offer(free, offer, stay.arrival) and has_room(free, offer.site, stay)
+    is_on_offer(free, offer, stay.arrival)
+      and is_free_between(free, offer.site, stay.arrival, stay.departure)
   })
     and (every site in 0..free.site_count {
-      if has_room(free, site, stay) { offers.any(offer => offer.site == site) }
+      if is_free_between(free, site, stay.arrival, stay.departure) {
+        offers.any(offer => offer.site == site)
+      }
     })
     and every later in 0..offers.size {
       every earlier in 0..later { is_listed_before(offers[earlier], offers[later], preferred) }
@@ -381,7 +379,7 @@ spec fn is_chosen_leg(free: Availability, leg: Leg, departure: Int, preferred: S
 spec fn is_preferred_leg(free: Availability, leg: Leg, departure: Int, preferred: Size?) -> Bool {
   end = leg.stay.departure
   leg.site == preferred
-    and has_room(free, leg.site, leg.stay)
+    and is_free_between(free, leg.site, leg.stay.arrival, leg.stay.departure)
     and (end == departure or (end < departure and not free.is_free(leg.site, end)))
     and fewest_legs(free, end, departure) < fewest_legs(free, leg.stay.arrival, departure)
 }
@@ -427,10 +425,6 @@ spec fn latest_move(free: Availability, arrival: Int, departure: Int) -> Int {
 
 spec fn needs_no_move(free: Availability, arrival: Int, departure: Int) -> Bool {
   any site in 0..free.site_count { is_free_between(free, site, arrival, departure) }
-}
-
-spec fn is_free_between(free: Availability, site: Int, arrival: Int, departure: Int) -> Bool {
-  every night in arrival..departure { free.is_free(site, night) }
 }
 
 // Whether this many legs are enough to finish the stay from that day on, but not from any before.

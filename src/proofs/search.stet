@@ -72,7 +72,7 @@ proof fn one_more_leg_reaches_back(
 }
 
 proof fn no_leg_outlasts_the_latest_move(free: Availability, leg: Leg, night: Int, departure: Int) {
-  require has_room(free, leg.site, leg.stay),
+  require is_free_between(free, leg.site, leg.stay.arrival, leg.stay.departure),
     leg.stay.arrival <= night < min(leg.stay.departure, departure)
 
   claim min(leg.stay.departure, departure) <= latest_move(free, night, departure)
