@@ -72,7 +72,9 @@ pub fn find_room(free: Availability, stay: Stay, preferred: Size?) -> Answer {
 
   full = free.full_runs(wanted)
   proof runs_begin_on_a_full_night(free, full, stay)
-  if full.is_empty() { :moves(plan(free, stay, preferred)) } else { :no_room(full) }
+  if not full.is_empty() { return :no_room(full) }
+
+  :moves(if preferred is some(site) { plan_preferring(free, stay, site) } else { plan(free, stay) })
 }
 
 // Returns the sites that are free for the whole stay. After the preferred one, the shortest range
@@ -107,34 +109,65 @@ fn sites_free_on(free: Availability, night: Night) -> List<Offer> {
 
 // Each leg outlasts every range that was looked at when it began. So however many moves there are,
 // the work grows no faster than the bitmap.
-fn plan(free: Availability, stay: Stay, preferred: Size?) -> List<Leg> {
+fn plan(free: Availability, stay: Stay) -> List<Leg> {
   require free.season.has(stay.arrival), free.season.has(stay.departure - 1)
   proved require every night in stay.arrival..stay.departure { not free.is_full(night) }
-  proved require if preferred is some(site) { site < free.site_count }
-  claim is_chosen_plan(free, result, stay, preferred)
+  claim is_chosen_plan(free, result, stay, none)
 
-  var earliest: List<Night> = if preferred is none { [] } else { earliest_departures(free, stay) }
   var legs = List<Leg>(), arrival = stay.arrival
   while arrival < stay.departure {
     // The legs so far follow the rule, and bring the party to this day.
     invariant stay.arrival <= arrival <= stay.departure
     invariant are_back_to_back(legs, stay.arrival, arrival)
-    invariant every leg in legs { is_chosen_leg(free, leg, stay.departure, preferred) }
+    invariant every leg in legs { is_chosen_leg(free, leg, stay.departure, none) }
 
-    // No leg adds a move, so there's still a day for each one that's to come.
-    invariant every at, day in earliest { is_earliest_for(free, stay, day, at) }
-    invariant if preferred is not none {
-      earliest.size == fewest_legs(free, arrival, stay.departure)
+    leg = first_leg(free, Stay { arrival, departure: stay.departure })
+    legs.push(leg)
+    arrival = leg.stay.departure
+  }
+
+  legs
+}
+
+// Takes the site where the party can stay longest, counting only the stay's own nights.
+fn first_leg(free: Availability, stay: Stay) -> Leg {
+  require free.season.has(stay.arrival)
+  proved require not free.is_full(stay.arrival)
+  claim result.stay.arrival == stay.arrival and is_longest_leg(free, result, stay.departure)
+
+  offers = sites_free_on(free, stay.arrival)
+  best = offers.min_by(offer => (-offer.departure(stay), offer.range.count(), offer.site))
+    else panic("some site is free")
+
+  // A site has only one whole range with this night, so none was left out of the choice.
+  prove every other: Offer {
+    if is_on_offer(free, other, stay.arrival) { not beats(other, best, stay.departure) }
+  } by {
+    prove every listed in offers {
+      if is_on_offer(free, other, stay.arrival) and listed.site == other.site { listed == other }
     }
+  }
 
-    rest = Stay { arrival, departure: stay.departure }
-    leg = if preferred is some(site) {
-      first_leg_preferring(free, rest, site, earliest.pop() else panic("each leg has a day"))
-    } else {
-      first_leg(free, rest)
-    }
+  Leg { site: best.site, stay: Stay { arrival: stay.arrival, departure: best.departure(stay) } }
+}
 
-    proof a_chosen_leg_adds_no_move(free, leg, stay.departure, preferred)
+// Plans as few moves as `plan` does, but takes the preferred site wherever that adds none.
+fn plan_preferring(free: Availability, stay: Stay, site: Size) -> List<Leg> {
+  require site < free.site_count, free.season.has(stay.arrival), free.season.has(stay.departure - 1)
+  proved require every night in stay.arrival..stay.departure { not free.is_full(night) }
+  claim is_chosen_plan(free, result, stay, site)
+
+  departures = earliest_departures(free, stay)
+  var legs = List<Leg>(), arrival = stay.arrival
+  for legs_left, earliest in reverse departures {
+    // The legs so far follow the rule, and bring the party to this day without adding a move.
+    invariant stay.arrival <= arrival <= stay.departure
+    invariant are_back_to_back(legs, stay.arrival, arrival)
+    invariant every leg in legs { is_chosen_leg(free, leg, stay.departure, site) }
+    invariant legs_left == fewest_legs(free, arrival, stay.departure)
+
+    leg = first_leg_preferring(free, Stay { arrival, departure: stay.departure }, site, earliest)
+    proof a_chosen_leg_adds_no_move(free, leg, stay.departure, site)
     legs.push(leg)
     arrival = leg.stay.departure
   }
@@ -185,28 +218,6 @@ fn first_leg_preferring(free: Availability, stay: Stay, site: Size, earliest: Ni
   departure = Offer { site, range }.departure(stay)
   if departure < earliest { return first_leg(free, stay) }
   Leg { site, stay: Stay { arrival: stay.arrival, departure } }
-}
-
-// Takes the site where the party can stay longest, counting only the stay's own nights.
-fn first_leg(free: Availability, stay: Stay) -> Leg {
-  require free.season.has(stay.arrival)
-  proved require not free.is_full(stay.arrival)
-  claim result.stay.arrival == stay.arrival and is_longest_leg(free, result, stay.departure)
-
-  offers = sites_free_on(free, stay.arrival)
-  best = offers.min_by(offer => (-offer.departure(stay), offer.range.count(), offer.site))
-    else panic("some site is free")
-
-  // A site has only one whole range with this night, so none was left out of the choice.
-  prove every other: Offer {
-    if is_on_offer(free, other, stay.arrival) { not beats(other, best, stay.departure) }
-  } by {
-    prove every listed in offers {
-      if is_on_offer(free, other, stay.arrival) and listed.site == other.site { listed == other }
-    }
-  }
-
-  Leg { site: best.site, stay: Stay { arrival: stay.arrival, departure: best.departure(stay) } }
 }
 
 // Returns the day on which the party would leave this site.
