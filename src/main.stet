@@ -10,7 +10,7 @@ import ./calendar
 import ./convert
 import ./entries
 import ./nights { Night, Stay, date_text }
-import ./packed_file { signature }
+import ./packed_file { begins_as_packed, signature }
 import ./report
 import ./search
 import ./site_index
@@ -88,7 +88,7 @@ fn pack(source: cli.File, out: cli.File) {
         any io.read(at, _) returned earlier { at == to and calendar.read_index(earlier) fails }
       } else {
         every earlier: List<u8> {
-          if io.holds(to.display(), earlier) { earlier.starts_with("CAMP\u{1}") }
+          if io.holds(to.display(), earlier) { begins_as_packed(earlier) }
         }
       }
   }

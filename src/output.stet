@@ -20,7 +20,7 @@ fn check_output(out: cli.File) {
         }
       } else {
         every earlier: List<u8> {
-          if io.holds(out.path().display(), earlier) { not earlier.starts_with("CAMP\u{1}") }
+          if io.holds(out.path().display(), earlier) { not begins_as_packed(earlier) }
         }
       }
   }

@@ -129,6 +129,19 @@ fn night_at(file: [u8], at: Size) -> Int {
   Int(file.load_be32(at)) - days_before_1970
 }
 
+// The spec functions below take their numbers from the layout at the top of this file, and not from
+// the code's constants. Keep it that way: if they shared one, a slip in it would change the format,
+// strand the files that are already packed, and still be proved.
+//
+//   5, 9, 13, 17  where the first night, the last, the number of sites and the fingerprint begin
+//   49            the size of the header, and so where the bitmap begins
+//   53            the size of the header and the checksum together
+//   719_528       the days from 0000-01-01 to 1970-01-01, which is where a Night counts from
+//   3_652_424     the days from 0000-01-01 to 9999-12-31, the last date that can be written
+
+// Whether the file begins with "CAMP" and version 1. It's spelled apart from `signature` too.
+pub spec fn begins_as_packed(file: [u8]) -> Bool { file.starts_with("CAMP\u{1}") }
+
 // Whether the file has a possible header, the size that the header calls for, and its checksum.
 pub spec fn is_sound(file: [u8]) -> Bool {
   if file.size < 53 { return false }
@@ -143,6 +156,7 @@ pub spec fn is_sound(file: [u8]) -> Bool {
     and file.load_be32(file.size - 4) == crc.crc32_of(0, file[..file.size - 4])
 }
 
+// Whether the file has this season, this number of sites and this bitmap.
 pub spec fn holds(file: [u8], free: Availability) -> Bool {
   file.size >= 53
     and file.load_be32(5) == free.season.first + 719_528
@@ -151,6 +165,7 @@ pub spec fn holds(file: [u8], free: Availability) -> Bool {
     and file[49..file.size - 4] == free.bitmap
 }
 
+// Whether the file has this index's number of sites and its fingerprint.
 pub spec fn was_made_with(file: [u8], index: [Text]) -> Bool {
   file.size >= 53
     and file.load_be32(13) == index.size

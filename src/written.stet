@@ -40,7 +40,7 @@ pub spec fn stays(said: [Entry]) -> [Stay] {
   said.flat_map(entry => if entry is :booked(stay) { [stay] } else { [] })
 }
 
-// Whether the lines make a calendar, by the rules in NOTES.md.
+// Whether the lines make a calendar, by the rules in README.md and the finer ones in NOTES.md.
 pub spec fn is_calendar(lines: [Line]) -> Bool {
   is_index(lines)
     and has_sound_dates(lines)
@@ -60,6 +60,8 @@ pub spec fn has_sound_dates(lines: [Line]) -> Bool {
   }
 }
 
+// 0xffff_ffff is the most sites that the four bytes in a packed file's header can count. It's kept
+// apart from `calendar.max_sites`, so that a slip in that limit fails a proof.
 pub spec fn is_index(lines: [Line]) -> Bool {
   1 <= site_count(lines) <= 0xffff_ffff and not repeats_a_name(lines)
 }
