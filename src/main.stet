@@ -6,15 +6,15 @@ part output
 import cli
 import io
 import system
-import ./calendar
+import ./calendar { Mistake }
 import ./convert
-import ./entries
+import ./entries { BadLine }
 import ./nights { Night, Stay, date_text }
-import ./packed_file { begins_as_packed, signature }
+import ./packed_file { OtherLayout, Unreadable, begins_as_packed, signature }
 import ./report
-import ./search
-import ./site_index
-import ./staleness
+import ./search { OutsideSeason }
+import ./site_index { NoSuchSite }
+import ./staleness { OutOfDate }
 
 // Packs a campsite calendar into one bit per site per night, unpacks it, and finds room in it.
 type Command =
@@ -184,20 +184,17 @@ fn find(source: cli.File, sites: cli.File, stay: Stay, prefer: Text?) -> Outcome
 fn with_refusals<T>(
   source: cli.File,
   sites: cli.File,
-  work: fn() -> T fails entries.BadLine | calendar.Mistake | packed_file.Unreadable | packed_file.OtherLayout | staleness.OutOfDate | site_index.NoSuchSite | search.OutsideSeason,
+  work: fn() -> T fails BadLine | Mistake | Unreadable | OtherLayout | OutOfDate | NoSuchSite | OutsideSeason,
 ) -> T {
   work() catch e {
     fail match e {
-      entries.BadLine(line) => refusal(:bad_calendar, sites, "{line}")
-      calendar.Mistake(mistake) => refusal(:bad_calendar, sites, "{mistake}")
-      packed_file.Unreadable(damage) => refusal(:damaged_file, source, "{damage}")
-      packed_file.OtherLayout(layout) => refusal(:other_layout, source, "{layout}")
-      staleness.OutOfDate(stale) => refusal(:out_of_date, source, "{stale}")
-      site_index.NoSuchSite(unknown) => Refusal {
-        trouble: :cannot_run,
-        message: "--prefer: {unknown}",
-      }
-      search.OutsideSeason(outside) => refusal(:cannot_run, source, "{outside}")
+      BadLine(line) => refusal(:bad_calendar, sites, "{line}")
+      Mistake(mistake) => refusal(:bad_calendar, sites, "{mistake}")
+      Unreadable(damage) => refusal(:damaged_file, source, "{damage}")
+      OtherLayout(layout) => refusal(:other_layout, source, "{layout}")
+      OutOfDate(stale) => refusal(:out_of_date, source, "{stale}")
+      NoSuchSite(unknown) => Refusal { trouble: :cannot_run, message: "--prefer: {unknown}" }
+      OutsideSeason(outside) => refusal(:cannot_run, source, "{outside}")
     }
   }
 }
