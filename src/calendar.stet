@@ -68,8 +68,8 @@ pub fn read_index(file: [u8]) -> IndexFile {
   }
 
   lines = entries.read_lines(file)
-  check_site_names(lines)
-  check_site_count(lines.count(line => line.entry is :site(_)))
+  site_count = check_site_names(lines)
+  check_site_count(site_count)
   IndexFile { lines }
 }
 
@@ -107,11 +107,11 @@ fn assemble(lines: [Line]) -> Calendar {
   check_no_dates_are_left_behind(lines)
 
   season = find_season(lines)
-  check_site_names(lines)
+  site_count = check_site_names(lines)
   check_dates_are_in_place(lines, season)
+  check_site_count(site_count)
 
   sites = sites_of(lines)
-  check_site_count(sites.size)
   for site in sites {
     if nights.find_double_booking(site.stays) is some(night) {
       fail Mistake.double_booking(site.name, night)
@@ -168,13 +168,15 @@ fn find_season(lines: [Line]) -> Nights {
   }
 }
 
-// Checks that no two sites have names that a person would take for the same.
-fn check_site_names(lines: [Line]) {
+// Checks that no two sites have names that a person would take for the same, and counts them.
+fn check_site_names(lines: [Line]) -> Size {
   proved require entries.are_in_order(lines)
   claim fails == written.repeats_a_name(lines)
+  claim if succeeds { result == written.site_count(lines) }
 
   var first_lines = Map<Text, Int>()
   for at, line in lines {
+    invariant first_lines.size == written.site_count(lines[..at])
     invariant every done in 0..at {
       if lines[done].entry is :site(name) { first_lines.has(name_key(name)) }
     }
@@ -189,6 +191,8 @@ fn check_site_names(lines: [Line]) {
     earlier = first_lines.get_or_insert(name_key(name), line.number)
     if earlier != line.number { fail Mistake.repeated_site(line.number, earlier) }
   }
+
+  first_lines.size
 }
 
 // A date in a name is a sign that two lines have been joined, and that the second has been lost.
