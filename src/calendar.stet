@@ -176,7 +176,6 @@ fn check_site_names(lines: [Line]) -> Size {
 
   var first_lines = Map<Text, Int>()
   for at, line in lines {
-    invariant first_lines.size == written.site_count(lines[..at])
     invariant every done in 0..at {
       if lines[done].entry is :site(name) { first_lines.has(name_key(name)) }
     }

@@ -72,7 +72,6 @@ pub proof fn no_booked_night_is_offered(text: [u8], index_text: [u8], at: Size) 
       and pack(text) returns file
       and unpack(file, index_text) returns unpacked {
     site = written.site_count(lines[..at]) - 1
-    prove written.is_in_place(:booked(stay), site + 1, unpacked.free.season)
     prove 0 <= site < written.site_count(lines)
     every_night_is_preserved(text, index_text, site)
     free_nights_miss_stay(unpacked.free.free_runs(site), unpacked.free.season, lines, at, stay)

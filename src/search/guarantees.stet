@@ -81,11 +81,8 @@ pub proof fn a_site_is_only_passed_over_to_save_a_move(
       end = min(range.last + 1, rest.departure)
       taken = Leg { site, stay: Stay { arrival: rest.arrival, departure: end } }
       prove not is_preferred_leg(free, taken, rest.departure, site)
-      prove is_free_between(free, site, taken.stay.arrival, taken.stay.departure)
       prove fewest_legs(free, end, rest.departure) >= legs.size - at
-      prove rival[0].stay.departure <= end
       a_rival_has_no_fewer_legs(free, rest, rival, end)
-      prove ending_after(rival, end) < rival.size
     }
   }
 }

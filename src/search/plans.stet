@@ -10,9 +10,12 @@ fn plan(free: Availability, stay: Stay) -> List<Leg> {
 
   var legs = List<Leg>(), arrival = stay.arrival
   while arrival < stay.departure {
-    // The legs so far follow the rule, and bring the party to this day.
     invariant stay.arrival <= arrival <= stay.departure
+
+    // The legs so far bring the party to this day.
     invariant are_back_to_back(legs, stay.arrival, arrival)
+
+    // Each of them follows the rule.
     invariant every leg in legs { is_chosen_leg(free, leg, stay.departure, none) }
 
     leg = first_leg(free, Stay { arrival, departure: stay.departure })
@@ -54,11 +57,13 @@ fn plan_preferring(free: Availability, stay: Stay, site: Size) -> List<Leg> {
   departures = earliest_departures(free, stay)
   var legs = List<Leg>(), arrival = stay.arrival
   for legs_left, earliest in reverse departures {
-    // The legs so far follow the rule, and bring the party to this day without adding a move.
+    // The legs so far bring the party to this day without adding a move.
     invariant stay.arrival <= arrival <= stay.departure
     invariant are_back_to_back(legs, stay.arrival, arrival)
-    invariant every leg in legs { is_chosen_leg(free, leg, stay.departure, site) }
     invariant legs_left == fewest_legs(free, arrival, stay.departure)
+
+    // Each of them follows the rule.
+    invariant every leg in legs { is_chosen_leg(free, leg, stay.departure, site) }
 
     leg = first_leg_preferring(free, Stay { arrival, departure: stay.departure }, site, earliest)
     proof a_chosen_leg_adds_no_move(free, leg, stay.departure, site)
