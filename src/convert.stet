@@ -49,7 +49,7 @@ pub fn unpack(file: [u8], index_text: [u8]) -> Unpacked {
 }
 
 // Looks for room in a packed file. `prefer` is the name of a site that the party has asked for.
-pub fn find(file: [u8], index_text: [u8], stay: Stay, prefer: Text?) -> Found {
+pub fn find(take file: List<u8>, take index_text: List<u8>, stay: Stay, prefer: Text?) -> Found {
   // It searches just what `unpack` gives. It only refuses what can't be unpacked, a file that's out
   // of date, a name that no site has, or a stay outside the season.
   claim if unpack(file, index_text) returns unpacked
@@ -66,6 +66,11 @@ pub fn find(file: [u8], index_text: [u8], stay: Stay, prefer: Text?) -> Found {
 
   index_file = calendar.read_index(index_text)
   unpacked = decode(file, index_file)
+
+  // The rest takes the most memory, and needs neither file's bytes.
+  drop(file)
+  drop(index_text)
+
   staleness.check(unpacked.free, index_file.lines)
   preferred = site_index.preferred_site(unpacked.index, prefer)
   answer = search.find_room(unpacked.free, stay, preferred)

@@ -140,9 +140,7 @@ fn unpack(source: cli.File, sites: cli.File) {
     }
   }
 
-  packed = io.read(source.path())
-  index_text = io.read(sites.path())
-  unpacked = with_refusals(source, sites, () => convert.unpack(packed, index_text))
+  unpacked = with_files(source, sites, (take file, take text) => convert.unpack(file, text))
   report.print(unpacked.free, unpacked.index)
 }
 
@@ -173,20 +171,25 @@ fn find(source: cli.File, sites: cli.File, stay: Stay, prefer: Text?) -> Outcome
     }
   }
 
-  packed = io.read(source.path())
-  index_text = io.read(sites.path())
-  found = with_refusals(source, sites, () => convert.find(packed, index_text, stay, prefer))
+  found =
+    with_files(source, sites, (take file, take text) => convert.find(file, text, stay, prefer))
   report.print_answer(stay, found.answer, found.index)
   if found.answer is :no_room(_) { :no_room } else { :done }
 }
 
-// Does the work of `unpack` or `find`, and blames each failure on the file or the option at fault.
-fn with_refusals<T>(
+// Reads both files, and hands their bytes over to the work of `unpack` or `find`. Each failure of
+// that work is blamed on the file or the option at fault.
+fn with_files<T>(
   source: cli.File,
   sites: cli.File,
-  work: fn() -> T fails BadLine | Mistake | Unreadable | OtherLayout | OutOfDate | NoSuchSite | OutsideSeason,
+  work: fn(
+    take List<u8>,
+    take List<u8>,
+  ) -> T fails BadLine | Mistake | Unreadable | OtherLayout | OutOfDate | NoSuchSite | OutsideSeason,
 ) -> T {
-  work() catch e {
+  packed = io.read(source.path())
+  index_text = io.read(sites.path())
+  work(packed, index_text) catch e {
     fail match e {
       BadLine(line) => refusal(:bad_calendar, sites, "{line}")
       Mistake(mistake) => refusal(:bad_calendar, sites, "{mistake}")
