@@ -80,8 +80,9 @@ If the party has a favorite site, add `--prefer "cabin #2"`. The plan then has `
 `stet prove` shows that these hold for every input.
 
 - **No line is lost.** Unless it's blank or a comment, each line is read as it's written, and its
-  dates go to the site above it. If every line can be read, `pack` takes a calendar exactly when it
-  meets [the rules below](#what-pack-refuses).
+  dates go to the site above it. A line in the right form can always be read, if its characters are
+  allowed. If every line can be read, `pack` takes a calendar exactly when it meets
+  [the rules below](#what-pack-refuses).
 - **Every night comes back.** Unpacking gives each site exactly the nights of the season on which
   it's open, not closed and not booked, in ranges that are in order and don't touch.
 - **The wrong file is refused.** A file unpacks against any valid index with the same names in the
@@ -95,10 +96,10 @@ If the party has a favorite site, add `--prefer "cabin #2"`. The plan then has `
   For a stay in the season, the answer is `no room` exactly when a night has no free site.
 - **`pack` spares your other files.** It saves nothing but the packing of the calendar that it read,
   and only after [checking the output](#which-files-pack-replaces). `unpack` and `find` change no file.
-- **The commands report what happened.** `unpack` and `find` print exactly their answer, or no nights
-  if they refuse. Files are only refused for a reason on this page, a bad line, or a failure to read
-  or write. A command that runs only exits with 0 once it has printed its answer or its save has
-  reported success, and exits with 5 exactly when it has printed `no room`.
+- **The commands report what happened.** `unpack` and `find` print exactly their answer, and no nights
+  if they refuse what's in their files. Files are only refused for a reason on this page, a bad line,
+  or a failure to read or write. A command that runs only exits with 0 once it has printed its answer
+  or its save has reported success, and exits with 5 exactly when it has printed all of a `no room`.
 - **No input makes a command panic,** though each holds its files in memory, which can run out.
 
 The proofs rely on Stet's libraries for dates, SHA-256, CRC-32 and Unicode, which includes
